@@ -1,0 +1,51 @@
+// Turns a line that a player typed into a command.
+import ./face { Face }
+
+pub const max_name_size = 20
+
+// The name of an island or a player. Others see it, so it can't hold anything that could pass for
+// a message from the server.
+pub type Name = Text where 1 <= it.size <= max_name_size and it.bytes.all(is_name_byte)
+
+fn is_name_byte(byte: u8) -> Bool { byte is 'a'..='z' | '0'..='9' | '-' | '_' }
+
+pub data Join { island: Name, face: Face, player: Name, key: Text? }
+
+pub type Command = join(Join) | quit
+
+// Why a line isn't a command.
+pub table Mistake | advice: Str {
+  unknown         | "That isn't a command."
+  bad_join        | "Write: join ISLAND top|under NAME, and then the key if the team has one."
+  bad_name        | "A name is 1 to 20 letters, digits, dashes or underscores."
+}
+
+pub fn parse(line: Str) -> Command fails Mistake {
+  lowered = line.lower_ascii()
+  match lowered.words().list() {
+    ["join", island, face, player] => :join(parse_join(island, face, player, none))
+    ["join", island, face, player, key] => :join(parse_join(island, face, player, key))
+    ["join", ..] => fail Mistake.bad_join
+    ["quit"] => :quit
+    else => fail Mistake.unknown
+  }
+}
+
+fn parse_join(island: Str, face: Str, player: Str, key: Str?) -> Join fails Mistake {
+  Join {
+    island: parse_name(island),
+    face: Face.from_name(face) else fail Mistake.bad_join,
+    player: parse_name(player),
+    key,
+  }
+}
+
+fn parse_name(word: Str) -> Name fails Mistake { Name.of(word) else fail Mistake.bad_name }
+
+expect parse(" JOIN Skye  Under Ann")
+  == :join(Join { island: "skye", face: :under, player: "ann", key: none })
+
+expect parse("join skye left ann") fails :bad_join
+expect parse("join skye top a:b") fails :bad_name
+expect parse("join {"x".repeat(21)} top ann") fails :bad_name
+expect parse("dance") fails :unknown

@@ -1,0 +1,86 @@
+// Handles one connection: it reads each line, parses it, and sends the reply.
+import net
+import shared_state
+import tasks
+import server/listener
+import ./command { Command }
+import ./state { Seat, Shared }
+
+const max_line_size = 512
+
+pub const options: listener.Options = listener.Options {
+  idle_timeout: 10m,  // This is long enough to read the rules before joining.
+  shutdown_timeout: 4s,
+  files_per_connection: 0,
+  limits: tasks.Limits { cpu: :per_slice(10s), memory: 8 << 20 },
+}
+
+const greeting = "Town on the Underside. To play: join ISLAND top|under NAME\n"
+
+// However the connection ends, even in a panic, its Member is dropped, and that frees the seat.
+unique type Member { seat: Seat } cleanup leave(seat)
+
+fn leave(seat: Seat) { shared_state.change(Shared, (state, _) => state.leave(seat)) }
+
+pub fn handle_connection(edit connection: listener.Connection) {
+  connection.send(greeting)
+  member = wait_for_join(edit connection) else return
+  connection.idle_timeout = forever  // A player may only watch. TCP keepalive drops a dead one.
+  play(edit connection, member.seat)
+}
+
+// Returns none if the connection should close.
+fn wait_for_join(edit connection: listener.Connection) -> Member? {
+  loop {
+    connection.mark_idle()
+    line = connection.read_line(max_line_size)
+    match understand(edit connection, line) else continue {
+      :join(join) => {
+        (seat, key) = shared_state.change(Shared, (state, _) => state.join(join)) catch refusal {
+          refuse(edit connection, refusal.reason)
+          if refusal is :wrong_key { return none }
+          continue
+        }
+
+        member = Member { seat }
+        connection.send("Teammates join with: join {join.island} {join.face} NAME {key}\n")
+        return member
+      }
+      :quit => return none
+    }
+  }
+}
+
+fn play(edit connection: listener.Connection, _seat: Seat) {
+  loop {
+    connection.mark_idle()
+    line = connection.read_line(max_line_size)
+    match understand(edit connection, line) else continue {
+      :join(_) => refuse(edit connection, "You're already on an island.")
+      :quit => return
+    }
+  }
+}
+
+// Returns none for a blank line, or for a mistake, which it explains to the player.
+fn understand(edit connection: listener.Connection, line: [u8]) -> Command? {
+  text = line.utf8_lossy()
+  if text.is_blank() { return none }
+  command.parse(text) catch mistake {
+    refuse(edit connection, mistake.advice)
+    none
+  }
+}
+
+fn refuse(edit connection: listener.Connection, reason: Str) { connection.send("No. {reason}\n") }
+
+// The listener calls this whenever a connection ends, unless handle_connection returned normally.
+pub fn send_goodbye(socket: net.Conn, reason: listener.EndReason) {
+  match reason {
+    :full => _ = Net.write(socket, "The server is full.\n")
+    :draining => _ = Net.write(socket, "The server is stopping.\n")
+    :idle => _ = Net.write(socket, "You were silent for too long.\n")
+    :too_long => _ = Net.write(socket, "That line was too long.\n")
+    :stopped(_) | :closed | :aborted => {}
+  }
+}

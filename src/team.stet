@@ -1,0 +1,66 @@
+// The players on one face, and the key that lets a player join them.
+import sha256
+
+pub const max_players = 16
+
+pub data Player { id: Int, name: Text }
+
+// The key stays when the players leave, so that they can come back.
+pub type Team { key: Text? = none, pub readonly players: List<Player> = [] }
+  claim @players.size <= max_players
+
+pub table JoinRefusal | reason: Str {
+  key_needed          | "That face has a team. Ask one of them for its key, and add it after your name."
+  wrong_key           | "That isn't the key of a team on that face."
+  team_is_full        | "That team is full."
+}
+
+pub fn Team.new() -> Team { Team {} }
+
+pub fn Team.is_founded(self) -> Bool { @key is not none }
+
+// Adds a player, and returns the team's key. The first to come founds the team with `fresh_key`.
+pub fn Team.admit(edit self, player: Player, offered: Str?, fresh_key: Str) -> Text
+    fails JoinRefusal {
+  // Once there's a key, it's the only way in, and it never changes.
+  claim if old @key is some(key) {
+    @key == old @key
+      and succeeds
+        == (offered is some(text) and text.bytes == key.bytes and (old @players).size < max_players)
+  }
+
+  claim if succeeds { @key == result and @players == old @players + [player] }
+  claim if fails { identical(self, old self) }
+
+  if @key is some(key) {
+    text = offered else fail JoinRefusal.key_needed
+    if not sha256.constant_time_eq(text, key) { fail JoinRefusal.wrong_key }
+  } else if offered is not none {
+    fail JoinRefusal.wrong_key  // They meant to join friends, and not to start a team alone.
+  }
+
+  if @players.size == max_players { fail JoinRefusal.team_is_full }
+  key = copy @key else fresh_key
+  @key = key
+  @players.push(player)
+  key
+}
+
+pub fn Team.remove(edit self, id: Int) {
+  claim @key == old @key
+
+  @players.retain(player => player.id != id)
+}
+
+test "a full team refuses even its own key, until someone leaves" {
+  var team = Team {}
+  key = team.admit(Player { id: 0, name: "ann" }, none, "first")
+  for id in 1..max_players {
+    expect team.admit(Player { id, name: "bob" }, key, "later") == "first"
+  }
+
+  late = Player { id: 99, name: "cy" }
+  expect team.admit(late, key, "later") fails :team_is_full
+  team.remove(3)
+  expect team.admit(late, key, "later") == "first"
+}
