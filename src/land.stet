@@ -29,6 +29,16 @@ pub fn Land.new(ground: Heights, town: Town) -> Land {
 
 pub fn Land.is_pool(self, cell: Cell) -> Bool { @surface[cell] > @ground[cell] }
 
+// The rain fills each cistern that's in a pool or beside one, and the others lose a measure.
+pub fn Land.fill_cisterns(edit self) {
+  for cell in 0..cell_count {
+    if @town[cell] is some(:cistern(measures)) {
+      is_fed = @is_pool(cell) or neighbors(cell).any(other => @is_pool(other))
+      @town[cell] = :cistern(if is_fed { cistern_size } else { max(measures - 1, 0) })
+    }
+  }
+}
+
 fn Land.has_water(self, cell: Cell) -> Bool {
   @is_pool(cell) or (@town[cell] is some(:cistern(measures)) and measures > 0)
 }

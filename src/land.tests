@@ -38,3 +38,9 @@ test "people don't walk off one edge and on to the other" {
 }
 
 expect Land(ground_with("d4=3"), town_with("c4=H e4=H a8=H d5=S")).supplied_count() == 2
+
+test "rain fills the cisterns in or beside a pool, and the others run down" {
+  var land = Land(ground_with("d4=3 e4=7"), town_with("d4=0 e4=1 e5=3 a1=1 a2=0 c4=H"))
+  land.fill_cisterns()
+  expect land.town == town_with("d4=3 e4=3 e5=2 a1=0 a2=0 c4=H")
+}
