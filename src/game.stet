@@ -123,3 +123,55 @@ fn Side.after_round(self, ground: Heights) -> Side {
   land.fill_cisterns()
   Side { town: land.town, score: @score + land.supplied_count(), last_move: @order else :pass }
 }
+
+// The rest proves that a team's view never depends on what the other team has built. Take two games
+// that differ only in that. They look the same, and they still do after any order or round.
+
+// This leaves the rival's town and score free, and whether each of its moves is a build or a pass.
+spec fn differ_only_in_secrets(a: Game, b: Game, face: Face) -> Bool {
+  rival_a = a.sides.on(face.other())
+  rival_b = b.sides.on(face.other())
+  a.rock == b.rock
+    and a.rounds_played == b.rounds_played
+    and a.sides.on(face) == b.sides.on(face)
+    and (rival_a.order is none) == (rival_b.order is none)
+    and is_same_shove(rival_a.order, rival_b.order)
+    and is_same_shove(rival_a.last_move, rival_b.last_move)
+}
+
+spec fn is_same_shove(a: Move?, b: Move?) -> Bool {
+  if a is some(:shove(_)) or b is some(:shove(_)) { a == b } else { true }
+}
+
+pub proof fn secrets_are_not_seen(a: Game, b: Game, face: Face, move: Move) {
+  require differ_only_in_secrets(a, b, face)
+
+  claim a.view(face) == b.view(face)
+  claim a.refusal(face, move) == b.refusal(face, move)
+}
+
+pub proof fn secrets_outlast_a_round(a: Game, b: Game, face: Face) {
+  require differ_only_in_secrets(a, b, face), not a.is_over()
+
+  claim differ_only_in_secrets(a.after_round(), b.after_round(), face)
+}
+
+// `mover` gives an order in each game. If it's the rival, it may build different things.
+pub fn secrets_outlast_an_order(
+  a: Game,
+  b: Game,
+  face: Face,
+  mover: Face,
+  in_a: Move,
+  in_b: Move,
+) -> ProofOnly<Bool> {
+  proved require differ_only_in_secrets(a, b, face)
+  proved require if mover == face { in_a == in_b } else { is_same_shove(in_a, in_b) }
+
+  claim if succeeds { result }
+
+  var next_a = copy a, next_b = copy b
+  next_a.order(mover, in_a)
+  next_b.order(mover, in_b)
+  proof_only(differ_only_in_secrets(next_a, next_b, face))
+}
