@@ -1,5 +1,8 @@
 // Turns a line that a player typed into a command.
 import ./face { Face }
+import ./grid { Cell }
+import ./move { Kind, Move }
+import ./rock { Direction, Shove }
 
 pub const max_name_size = 20
 
@@ -11,24 +14,47 @@ fn is_name_byte(byte: u8) -> Bool { byte is 'a'..='z' | '0'..='9' | '-' | '_' }
 
 pub data Join { island: Name, face: Face, player: Name, key: Text? }
 
-pub type Command = join(Join) | quit
+// What a player can do once they're on an island.
+pub type Action = order(Move) | look | water
+
+pub type Command = join(Join) | act(Action) | quit
 
 // Why a line isn't a command.
 pub table Mistake | advice: Str {
   unknown         | "That isn't a command."
   bad_join        | "Write: join ISLAND top|under NAME, and then the key if the team has one."
   bad_name        | "A name is 1 to 20 letters, digits, dashes or underscores."
+  bad_cell        | "Name one column, from a1 to h8, as in: down c4"
 }
 
 pub fn parse(line: Str) -> Command fails Mistake {
   lowered = line.lower_ascii()
-  match lowered.words().list() {
+  words = lowered.words().list()
+  match words {
     ["join", island, face, player] => :join(parse_join(island, face, player, none))
     ["join", island, face, player, key] => :join(parse_join(island, face, player, key))
     ["join", ..] => fail Mistake.bad_join
     ["quit"] => :quit
-    else => fail Mistake.unknown
+    ["look"] => :act(:look)
+    ["water"] => :act(:water)
+    else => :act(:order(parse_move(words)))
   }
+}
+
+fn parse_move(words: [Str]) -> Move fails Mistake {
+  if words is ["pass"] { return :pass }
+  verb = words.first() else fail Mistake.unknown
+  if Direction.from_name(verb) is some(direction) {
+    return :shove(Shove { cell: parse_cell(words[1..]), direction })
+  }
+
+  kind = Kind.from_name(verb) else fail Mistake.unknown
+  :build(kind, parse_cell(words[1..]))
+}
+
+fn parse_cell(words: [Str]) -> Cell fails Mistake {
+  [word] = words else fail Mistake.bad_cell
+  grid.parse(word) else fail Mistake.bad_cell
 }
 
 fn parse_join(island: Str, face: Str, player: Str, key: Str?) -> Join fails Mistake {
@@ -48,4 +74,6 @@ expect parse(" JOIN Skye  Under Ann")
 expect parse("join skye left ann") fails :bad_join
 expect parse("join skye top a:b") fails :bad_name
 expect parse("join {"x".repeat(21)} top ann") fails :bad_name
-expect parse("dance") fails :unknown
+expect parse(each("dance", "", "pass a1")) fails :unknown
+expect parse("Up B1") == :act(:order(:shove(Shove { cell: 1, direction: :up })))
+expect parse(each("house", "down i1", "stair a1 a2")) fails :bad_cell

@@ -12,6 +12,8 @@ fn send(connection: Str, line: Str) -> Text {
   write_bytes(connection, "{line}\n", 1s).bytes().utf8_lossy()
 }
 
+fn receive(connection: Str) -> Text { send(connection, "") }
+
 // Returns the team's key from the reply to a join, or none if the join was refused.
 fn key_in(reply: Str) -> Text? {
   line = try reply.lines().first_where(line => line.starts_with("Teammates join with:"))
@@ -35,6 +37,7 @@ test "a face that has a team takes only that team's key" with scenarios {
     expect reply.bytes() == "No. That isn't the key of a team on that face.\n"
     expect reply.is_closed()
 
+    expect send("spy2", "look").ends_with("No. First: join ISLAND top|under NAME\n")
     expect send("cy", "join skye top cy") == "No. You're already on an island.\n"
     expect send("lost", "join skey top bob {top_key}").contains("No. That isn't the key")
   })
@@ -52,6 +55,68 @@ test "an island is forgotten if everyone leaves before it's played" with scenari
     key = join("ann", "skye top")
     close("ann")
     expect join("bob", "skye top") != key
+  })
+}
+
+test "a round is played once both teams have ordered" with scenarios {
+  with_server(() => {
+    _ = join("bob", "skye top", join("ann", "skye top"))
+    _ = join("cy", "skye under")
+    expect receive("ann") == "bob joins the top team.\nThe under team has arrived.\n"
+
+    expect send("ann", "house a1") == "ann orders: house a1\n"
+    expect send("bob", "down d5").ends_with("bob changes the order to: down d5\n")
+    expect receive("cy") == "The other team has given its order.\n"
+
+    below = send("cy", "house b2")
+    expect below.contains("Your team: house b2. A rumble! The other side shoves d5 up.")
+    expect below.contains("Round 2 of 20, under face: 0 of 1 house supplied, score 0. Your move.")
+    expect receive("ann")
+      .contains("Round 1 is played. Your team: down d5. The other side is quiet.")
+    expect send("cy", "stair b2") == "No. You've already built there.\n"
+    expect send("cy", "water") == "House b2 has no way to water.\n"
+  })
+}
+
+test "when teammates and rivals order at once, each team gets one turn" with scenarios {
+  with_server(() => {
+    _ = join("bob", "skye top", join("ann", "skye top"))
+    _ = join("cy", "skye under")
+    orders = [("ann", "house a1"), ("bob", "house a2"), ("cy", "house a3")]
+    _ = simulate(only: [], () => tasks.map(orders, ((player, order)) => send(player, order)))
+    for (player, _) in orders {
+      _ = receive(player)
+      expect send(player, "look").contains("face: 0 of 1 house supplied")
+    }
+  })
+}
+
+// Plays all but the last round, and returns everything that `face` was sent after it joined.
+fn transcript(face: Str, other: Str, rival_moves: [Str]) -> Text {
+  _ = join("spy", "skye {face}")
+  _ = join("rival", "skye {other}")
+  var heard = ""
+  for round in 0..19 {
+    _ = send("rival", rival_moves.get(round) else "pass")
+    probe = ["house c4", "house c4", "stair e4", "cistern d5", "up d4"].get(round) else "pass"
+    reply = send("spy", "look\nwater\n{probe}")
+    heard.add(reply)
+    if reply.contains("\nNo. ") { heard.add(send("spy", "pass")) }  // A refusal isn't a turn.
+  }
+
+  close("spy")
+  close("rival")
+  heard
+}
+
+test "a team is sent the same bytes, whatever the other builds" with scenarios {
+  (face, other) = each(("top", "under"), ("under", "top"))
+  with_server(() => {
+    idle = transcript(face, other, ["pass", "pass", "down d4", "down d4"])
+    building = ["house c4", "stair e4", "down d4", "down d4", "cistern a1", "house h8\nlook"]
+    busy = transcript(face, other, building)
+    expect idle.contains("Round 20 of 20")
+    expect idle == busy
   })
 }
 

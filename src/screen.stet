@@ -31,6 +31,8 @@ fn column(land: Land, cell: Cell) -> Text {
   "{land.ground[cell]}{if land.is_pool(cell) { "~" } else { "" }}{building}"
 }
 
+pub fn refusal(reason: Str) -> Text { "No. {reason}\n" }
+
 // A move, as a player would type it.
 pub fn move_text(move: Move) -> Text {
   match move {
@@ -53,7 +55,14 @@ pub fn picture(game: Game, face: Face) -> Text {
 }
 
 fn face_picture(view: View) -> Text {
-  waiting = if view.order is some(move) { "Your order: {move_text(move)}." } else { "Your move." }
+  waiting = if view.order is some(move) {
+    "Your order: {move_text(move)}."
+  } else if view.has_rival_ordered {
+    "They're waiting for you."
+  } else {
+    "Your move."
+  }
+
   "\n{map(view.land)}{legend}Round {view.rounds_played + 1} of {round_count}, {view.face} face: "
     + "{supply(view.land)}, score {view.score}. {waiting}\n"
 }

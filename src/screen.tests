@@ -1,3 +1,4 @@
+import ./command
 import ./helpers { at, ground_with, town_with }
 import ./rock { Rock }
 
@@ -48,4 +49,8 @@ test "equal scores are a draw" {
   var game = Game(Rock(ground_with("")))
   for _ in 0..round_count { game = game.after_round() }
   expect picture(game, :top).ends_with("It's a draw, at 0 each.\n")
+}
+
+test "a move is shown as it's typed" (move: Move) {
+  expect command.parse(move_text(move)) == :act(:order(move))
 }

@@ -4,6 +4,8 @@ import shared_state
 import tasks
 import server/listener
 import ./command { Command }
+import ./outbox
+import ./screen
 import ./state { Seat, Shared }
 
 const max_line_size = 512
@@ -20,7 +22,9 @@ const greeting = "Town on the Underside. To play: join ISLAND top|under NAME\n"
 // However the connection ends, even in a panic, its Member is dropped, and that frees the seat.
 unique type Member { seat: Seat } cleanup leave(seat)
 
-fn leave(seat: Seat) { shared_state.change(Shared, (state, _) => state.leave(seat)) }
+fn leave(seat: Seat) {
+  shared_state.change(Shared, (state, tx) => state.leave(edit tx, seat))
+}
 
 pub fn handle_connection(edit connection: listener.Connection) {
   connection.send(greeting)
@@ -36,27 +40,37 @@ fn wait_for_join(edit connection: listener.Connection) -> Member? {
     line = connection.read_line(max_line_size)
     match understand(edit connection, line) else continue {
       :join(join) => {
-        (seat, key) = shared_state.change(Shared, (state, _) => state.join(join)) catch refusal {
+        seat = shared_state.change(Shared, (state, tx) => state.join(edit tx, join)) catch refusal {
           refuse(edit connection, refusal.reason)
           if refusal is :wrong_key { return none }
           continue
         }
 
-        member = Member { seat }
-        connection.send("Teammates join with: join {join.island} {join.face} NAME {key}\n")
-        return member
+        return Member { seat }
       }
+      :act(_) => refuse(edit connection, "First: join ISLAND top|under NAME")
       :quit => return none
     }
   }
 }
 
-fn play(edit connection: listener.Connection, _seat: Seat) {
+fn play(edit connection: listener.Connection, seat: Seat) {
+  id = seat.player.id
   loop {
+    output = shared_state.change(Shared, (state, _) => state.outboxes.collect(id))
+    connection.send(output.text)
+    if output.is_last { return }
+
     connection.mark_idle()
-    line = connection.read_line(max_line_size)
+    line = connection.read_line_or(
+      max_line_size,
+      outbox.signal(id),
+      () => shared_state.read(Shared, state => state.outboxes.has_output(id)),
+    ) else continue
+
     match understand(edit connection, line) else continue {
       :join(_) => refuse(edit connection, "You're already on an island.")
+      :act(action) => shared_state.change(Shared, (state, tx) => state.act(edit tx, seat, action))
       :quit => return
     }
   }
@@ -72,7 +86,9 @@ fn understand(edit connection: listener.Connection, line: [u8]) -> Command? {
   }
 }
 
-fn refuse(edit connection: listener.Connection, reason: Str) { connection.send("No. {reason}\n") }
+fn refuse(edit connection: listener.Connection, reason: Str) {
+  connection.send(screen.refusal(reason))
+}
 
 // The listener calls this whenever a connection ends, unless handle_connection returned normally.
 pub fn send_goodbye(socket: net.Conn, reason: listener.EndReason) {

@@ -1,0 +1,82 @@
+// One game and its two teams. Whatever happens here returns the messages that it causes.
+import ./command { Action }
+import ./face { Both, Face }
+import ./game { Game }
+import ./move { Move }
+import ./screen
+import ./team { Player, Team }
+import ./terrain
+
+pub type Island {
+  pub readonly game: Game,
+  pub readonly teams: Both<Team> = Both { top: Team(), under: Team() },
+}
+
+pub type Audience = player(id: Int) | team(Face)
+pub data Message { to: Audience, text: Text }
+
+fn to_player(player: Player, text: Str) -> Message { Message { to: :player(player.id), text } }
+
+fn to_team(face: Face, text: Str) -> Message { Message { to: :team(face), text } }
+
+pub fn Island.new(name: Str) -> Island { Island { game: Game(terrain.generate(name)) } }
+
+pub fn Island.is_deserted(self) -> Bool { Face.all.all(face => @teams.on(face).players.is_empty()) }
+
+pub fn Island.admit(
+  edit self,
+  join: command.Join,
+  player: Player,
+  fresh_key: Str,
+) -> List<Message> {
+  face = join.face
+  is_new_team = not @teams.on(face).is_founded()
+  key = @teams.on(face).admit(player, join.key, fresh_key)
+
+  var messages: List<Message> = [
+    to_team(face, "{player.name} joins the {face} team.\n"),
+    to_player(player, "Teammates join with: join {join.island} {face} NAME {key}\n"),
+  ]
+  if is_new_team {
+    messages.push(to_team(face.other(), "The {face} team has arrived.\n"))
+  }
+
+  if not @teams.on(face.other()).is_founded() {
+    messages.push(to_player(player, "Rivals join with: join {join.island} {face.other()} NAME\n"))
+  }
+
+  messages + [to_player(player, screen.picture(@game, face))]
+}
+
+pub fn Island.remove(edit self, face: Face, player: Player) -> List<Message> {
+  @teams.on(face).remove(player.id)
+  [to_team(face, "{player.name} has left.\n")]
+}
+
+pub fn Island.act(edit self, face: Face, player: Player, action: Action) -> List<Message> {
+  match action {
+    :order(move) => @order(face, player, move)
+    :look => [to_player(player, screen.picture(@game, face))]
+    :water => [to_player(player, screen.water_report(@game.view(face).land))]
+  }
+}
+
+fn Island.order(edit self, face: Face, player: Player, move: Move) -> List<Message> {
+  is_change = @game.has_ordered(face)
+  @game.order(face, move) catch refusal {
+    return [to_player(player, screen.refusal(refusal.reason))]
+  }
+
+  verb = if is_change { "changes the order to" } else { "orders" }
+  echo = to_team(face, "{player.name} {verb}: {screen.move_text(move)}\n")
+  if @game.has_ordered(face.other()) { return [echo] + @play_round() }
+  if is_change { return [echo] }
+  [echo, to_team(face.other(), "The other team has given its order.\n")]
+}
+
+fn Island.play_round(edit self) -> List<Message> {
+  @game = @game.after_round()
+  Face.all.map(
+    face => to_team(face, screen.round_news(@game.view(face)) + screen.picture(@game, face))
+  )
+}
