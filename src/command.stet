@@ -15,16 +15,18 @@ fn is_name_byte(byte: u8) -> Bool { byte is 'a'..='z' | '0'..='9' | '-' | '_' }
 pub data Join { island: Name, face: Face, player: Name, key: Text? }
 
 // What a player can do once they're on an island.
-pub type Action = order(Move) | look | water
+pub type Action = order(Move) | preview(Move) | look | water | say(Text) | who
 
-pub type Command = join(Join) | act(Action) | quit
+pub type Command = join(Join) | act(Action) | help | rules | quit
 
 // Why a line isn't a command.
 pub table Mistake | advice: Str {
-  unknown         | "That isn't a command."
+  unknown         | "That isn't a command. Try: help"
   bad_join        | "Write: join ISLAND top|under NAME, and then the key if the team has one."
   bad_name        | "A name is 1 to 20 letters, digits, dashes or underscores."
   bad_cell        | "Name one column, from a1 to h8, as in: down c4"
+  bad_try         | "Give an order to try, as in: try house c4"
+  bad_speech      | "Say something, in printable characters."
 }
 
 pub fn parse(line: Str) -> Command fails Mistake {
@@ -35,6 +37,11 @@ pub fn parse(line: Str) -> Command fails Mistake {
     ["join", island, face, player, key] => :join(parse_join(island, face, player, key))
     ["join", ..] => fail Mistake.bad_join
     ["quit"] => :quit
+    ["help"] => :help
+    ["rules"] => :rules
+    ["who"] => :act(:who)
+    ["say", ..] => :act(:say(parse_speech(line.trim()["say".size..].trim())))
+    ["try", ..] => :act(:preview(parse_move(words[1..]) catch :unknown { fail Mistake.bad_try }))
     ["look"] => :act(:look)
     ["water"] => :act(:water)
     else => :act(:order(parse_move(words)))
@@ -57,6 +64,15 @@ fn parse_cell(words: [Str]) -> Cell fails Mistake {
   grid.parse(word) else fail Mistake.bad_cell
 }
 
+// With a control character, such as CR, a message could pass for one from the server.
+fn parse_speech(text: Str) -> Text fails Mistake {
+  if text.is_empty() or text.chars.any(char => char.is_unsafe_to_print()) {
+    fail Mistake.bad_speech
+  }
+
+  text
+}
+
 fn parse_join(island: Str, face: Str, player: Str, key: Str?) -> Join fails Mistake {
   Join {
     island: parse_name(island),
@@ -77,3 +93,10 @@ expect parse("join {"x".repeat(21)} top ann") fails :bad_name
 expect parse(each("dance", "", "pass a1")) fails :unknown
 expect parse("Up B1") == :act(:order(:shove(Shove { cell: 1, direction: :up })))
 expect parse(each("house", "down i1", "stair a1 a2")) fails :bad_cell
+expect parse(each("try", "try look")) fails :bad_try
+expect parse("  SAY  Dig at C4, Zoë ") == :act(:say("Dig at C4, Zoë"))
+expect parse(each("say", "say a\rb", "say \u{1b}[2J")) fails :bad_speech
+
+test "no line can panic the parser" (start: Text, rest: Text) {
+  _ = parse("{start}{each("", "say", "try ", "up ", "join ")}{rest}") catch _ { return }
+}

@@ -109,6 +109,16 @@ pub fn Game.after_round(self) -> Game {
   Game { rock, sides, rounds_played: @rounds_played + 1 }
 }
 
+// The face after a round in which the rival doesn't shove. It's worked out from the view alone, so
+// it can't give away the rival's order.
+pub fn View.preview(self, move: Move) -> Land {
+  require move.refusal_on(@land) is none
+
+  var ground = copy @land.ground
+  if move is :shove(shove) { ground[shove.cell] += shove.direction.step }
+  Land(ground, Side { town: @land.town, order: move }.after_round(ground).town)
+}
+
 // How far an order asks to raise a column.
 spec fn push(order: Move?, cell: Cell) -> Int {
   if order is some(:shove(shove)) and shove.cell == cell { shove.direction.step } else { 0 }

@@ -90,3 +90,13 @@ test "the teams would do the same on each other's faces" (rounds: List<(Move, Mo
     }
   }
 }
+
+test "a preview shows what the round does when the rival passes" (moves: List<Move>) {
+  var game = game_on("b1=5 a2=5 b2=3")
+  for move in moves.first_items(round_count) {
+    if game.refusal(:under, move) is not none { continue }
+    expected = game.view(:under).preview(move)
+    game.play(:pass, move)
+    expect game.view(:under).land == expected
+  }
+}

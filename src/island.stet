@@ -56,9 +56,27 @@ pub fn Island.remove(edit self, face: Face, player: Player) -> List<Message> {
 pub fn Island.act(edit self, face: Face, player: Player, action: Action) -> List<Message> {
   match action {
     :order(move) => @order(face, player, move)
+    :preview(move) => [to_player(player, @preview(face, move))]
+    :say(text) => [to_team(face, "<{player.name}> {text}\n")]
+    :who => [to_player(player, @roster())]
     :look => [to_player(player, screen.picture(@game, face))]
     :water => [to_player(player, screen.water_report(@game.view(face).land))]
   }
+}
+
+fn Island.preview(self, face: Face, move: Move) -> Text {
+  if @game.refusal(face, move) is some(refusal) { return screen.refusal(refusal.reason) }
+  screen.preview(@game.view(face), move)
+}
+
+fn Island.roster(self) -> Text {
+  var text = ""
+  for face in Face.all {
+    names = @teams.on(face).players.map(player => copy player.name)
+    text.add("The {face} team: {if names.is_empty() { "(nobody)" } else { names.join(", ") }}\n")
+  }
+
+  text
 }
 
 fn Island.order(edit self, face: Face, player: Player, move: Move) -> List<Message> {

@@ -66,6 +66,8 @@ fn Land.walk_within(self, from: Cell, steps: Int) -> List<Cell>? {
     if not @can_step(from, next) { continue }
     if @has_water(next) { return [from, next] }
     if @town[next] is some(:house | :cistern(_)) { continue }
+
+    // allow(deep-input): `steps` counts down from max_steps at most.
     if @walk_within(next, steps - 1) is some(rest) { return [from] + rest }
   }
 

@@ -2,6 +2,7 @@
 // race can be repeated.
 import tasks
 import server/scenarios { checkpoint, close, send_sigterm, write_bytes }
+import ./help
 
 fn with_server(scenario: fn()) {
   scenarios.run(main, settings: ["--listen", "127.0.0.1:8090"], scenario)
@@ -99,9 +100,11 @@ fn transcript(face: Str, other: Str, rival_moves: [Str]) -> Text {
   for round in 0..19 {
     _ = send("rival", rival_moves.get(round) else "pass")
     probe = ["house c4", "house c4", "stair e4", "cistern d5", "up d4"].get(round) else "pass"
-    reply = send("spy", "look\nwater\n{probe}")
+    reply = send("spy", "look\nwater\nwho\ntry house c4\n{probe}")
     heard.add(reply)
-    if reply.contains("\nNo. ") { heard.add(send("spy", "pass")) }  // A refusal isn't a turn.
+
+    // A refusal isn't a turn.
+    if not reply.contains("is played") { heard.add(send("spy", "pass")) }
   }
 
   close("spy")
@@ -117,6 +120,43 @@ test "a team is sent the same bytes, whatever the other builds" with scenarios {
     busy = transcript(face, other, building)
     expect idle.contains("Round 20 of 20")
     expect idle == busy
+  })
+}
+
+test "talk stays in the team, and trying an order doesn't give it" with scenarios {
+  with_server(() => {
+    _ = join("bob", "skye top", join("ann", "skye top"))
+    _ = join("cy", "skye under")
+    _ = join("di", "mull top")
+    for player in ["ann", "bob"] { _ = receive(player) }
+
+    expect send("ann", "try house c4").contains("With house c4, you'd have 0 of 1 house supplied.")
+    expect send("ann", "say Build at c4?") == "<ann> Build at c4?\n"
+    expect receive("bob") == "<ann> Build at c4?\n"
+    expect receive("cy") == "" and receive("di") == ""
+    expect send("bob", "look").ends_with("0 of 0 houses supplied, score 0. Your move.\n")
+    expect send("cy", "who") == "The top team: ann, bob\nThe under team: cy\n"
+  })
+}
+
+test "the help and the rules can be read before and after joining" with scenarios {
+  with_server(() => {
+    expect send("ann", "help\nrules") == help.greeting + help.commands + help.rules
+    _ = join("ann", "skye top")
+    expect send("ann", "help\nrules") == help.commands + help.rules
+  })
+}
+
+test "a player who stops reading is dropped, and holds nobody up" with scenarios {
+  with_server(() => {
+    _ = join("bob", "skye top", join("ann", "skye top"))
+    chatter = "say {"x".repeat(500)}\n".repeat(50)
+    for _ in 0..10 { expect send("ann", chatter).count("<ann>") == 50 }
+
+    reply = write_bytes("bob", "", 1s)
+    expect reply.bytes().ends_with("You fell too far behind.\n") and reply.is_closed()
+    close("bob")
+    expect receive("ann") == "bob has left.\n"
   })
 }
 

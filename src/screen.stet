@@ -67,6 +67,11 @@ fn face_picture(view: View) -> Text {
     + "{supply(view.land)}, score {view.score}. {waiting}\n"
 }
 
+pub fn preview(view: View, move: Move) -> Text {
+  land = view.preview(move)
+  "\n{map(land)}With {move_text(move)}, you'd have {supply(land)}. Nothing was ordered.\n"
+}
+
 fn ending(game: Game) -> Text {
   var text = ""
   for face in Face.all {

@@ -4,6 +4,7 @@ import shared_state
 import tasks
 import server/listener
 import ./command { Command }
+import ./help
 import ./outbox
 import ./screen
 import ./state { Seat, Shared }
@@ -17,8 +18,6 @@ pub const options: listener.Options = listener.Options {
   limits: tasks.Limits { cpu: :per_slice(10s), memory: 8 << 20 },
 }
 
-const greeting = "Town on the Underside. To play: join ISLAND top|under NAME\n"
-
 // However the connection ends, even in a panic, its Member is dropped, and that frees the seat.
 unique type Member { seat: Seat } cleanup leave(seat)
 
@@ -27,7 +26,7 @@ fn leave(seat: Seat) {
 }
 
 pub fn handle_connection(edit connection: listener.Connection) {
-  connection.send(greeting)
+  connection.send(help.greeting)
   member = wait_for_join(edit connection) else return
   connection.idle_timeout = forever  // A player may only watch. TCP keepalive drops a dead one.
   play(edit connection, member.seat)
@@ -49,6 +48,8 @@ fn wait_for_join(edit connection: listener.Connection) -> Member? {
         return Member { seat }
       }
       :act(_) => refuse(edit connection, "First: join ISLAND top|under NAME")
+      :help => connection.send(help.commands)
+      :rules => connection.send(help.rules)
       :quit => return none
     }
   }
@@ -71,6 +72,8 @@ fn play(edit connection: listener.Connection, seat: Seat) {
     match understand(edit connection, line) else continue {
       :join(_) => refuse(edit connection, "You're already on an island.")
       :act(action) => shared_state.change(Shared, (state, tx) => state.act(edit tx, seat, action))
+      :help => connection.send(help.commands)
+      :rules => connection.send(help.rules)
       :quit => return
     }
   }
