@@ -10,6 +10,8 @@ import ./terrain
 pub type Island {
   pub readonly game: Game,
   pub readonly teams: Both<Team> = Both { top: Team(), under: Team() },
+  turn_time: Duration,
+  deadline: MonotonicTime? = none,
 }
 
 pub type Audience = player(id: Int) | team(Face)
@@ -19,7 +21,9 @@ fn to_player(player: Player, text: Str) -> Message { Message { to: :player(playe
 
 fn to_team(face: Face, text: Str) -> Message { Message { to: :team(face), text } }
 
-pub fn Island.new(name: Str) -> Island { Island { game: Game(terrain.generate(name)) } }
+pub fn Island.new(name: Str, turn_time: Duration) -> Island {
+  Island { game: Game(terrain.generate(name)), turn_time }
+}
 
 pub fn Island.is_deserted(self) -> Bool { Face.all.all(face => @teams.on(face).players.is_empty()) }
 
@@ -28,6 +32,7 @@ pub fn Island.admit(
   join: command.Join,
   player: Player,
   fresh_key: Str,
+  now: MonotonicTime,
 ) -> List<Message> {
   face = join.face
   is_new_team = not @teams.on(face).is_founded()
@@ -45,7 +50,7 @@ pub fn Island.admit(
     messages.push(to_player(player, "Rivals join with: join {join.island} {face.other()} NAME\n"))
   }
 
-  messages + [to_player(player, screen.picture(@game, face))]
+  messages + [to_player(player, screen.picture(@game, face))] + @start_clock(face, now)
 }
 
 pub fn Island.remove(edit self, face: Face, player: Player) -> List<Message> {
@@ -53,9 +58,15 @@ pub fn Island.remove(edit self, face: Face, player: Player) -> List<Message> {
   [to_team(face, "{player.name} has left.\n")]
 }
 
-pub fn Island.act(edit self, face: Face, player: Player, action: Action) -> List<Message> {
+pub fn Island.act(
+  edit self,
+  face: Face,
+  player: Player,
+  action: Action,
+  now: MonotonicTime,
+) -> List<Message> {
   match action {
-    :order(move) => @order(face, player, move)
+    :order(move) => @order(face, player, move, now)
     :preview(move) => [to_player(player, @preview(face, move))]
     :say(text) => [to_team(face, "<{player.name}> {text}\n")]
     :who => [to_player(player, @roster())]
@@ -79,7 +90,13 @@ fn Island.roster(self) -> Text {
   text
 }
 
-fn Island.order(edit self, face: Face, player: Player, move: Move) -> List<Message> {
+fn Island.order(
+  edit self,
+  face: Face,
+  player: Player,
+  move: Move,
+  now: MonotonicTime,
+) -> List<Message> {
   is_change = @game.has_ordered(face)
   @game.order(face, move) catch refusal {
     return [to_player(player, screen.refusal(refusal.reason))]
@@ -87,13 +104,32 @@ fn Island.order(edit self, face: Face, player: Player, move: Move) -> List<Messa
 
   verb = if is_change { "changes the order to" } else { "orders" }
   echo = to_team(face, "{player.name} {verb}: {screen.move_text(move)}\n")
-  if @game.has_ordered(face.other()) { return [echo] + @play_round() }
-  if is_change { return [echo] }
-  [echo, to_team(face.other(), "The other team has given its order.\n")]
+  [echo]
+    + if @game.has_ordered(face.other()) { @play_round() } else { @start_clock(face.other(), now) }
+}
+
+// A team's time runs from when it's there and its rival has ordered, so that a team that's losing
+// can't keep the game from ending.
+fn Island.start_clock(edit self, face: Face, now: MonotonicTime) -> List<Message> {
+  is_awaited = @teams.on(face).is_founded() and @game.has_ordered(face.other())
+  if not is_awaited or @deadline is not none { return [] }
+  @deadline = now + @turn_time
+  [to_team(face, "The other team has given its order. You have {@turn_time} to give yours.\n")]
+}
+
+pub fn Island.is_overdue(self, now: MonotonicTime) -> Bool {
+  @deadline is some(deadline) and now >= deadline
+}
+
+// Plays the round without the late team's order.
+pub fn Island.time_out(edit self) -> List<Message> {
+  late = if @game.has_ordered(:top) { Face.under } else { Face.top }
+  [to_team(late, "Time is up, so your team passes.\n")] + @play_round()
 }
 
 fn Island.play_round(edit self) -> List<Message> {
   @game = @game.after_round()
+  @deadline = none
   Face.all.map(
     face => to_team(face, screen.round_news(@game.view(face)) + screen.picture(@game, face))
   )

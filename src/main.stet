@@ -1,4 +1,4 @@
-// underside --listen HOST:PORT
+// underside --listen HOST:PORT [--turn-time 3m]
 //
 // The server for Town on the Underside. README.md has the rules and the commands.
 
@@ -10,13 +10,18 @@ import ./state { Shared }
 import ./talk
 
 data Options is cli.Cli {
-  listen: net.Address,  // where players connect
+  listen: net.Address,       // where players connect
+  turn_time: Duration = 3m,  // how long a team has to order once the other has
 }
 
 // The exit code is 2 for a bad option, and 1 for any other failure.
 fn main() {
-  Options { listen: address } = cli.read<Options>("underside")
-  with Shared = state.new() {
+  Options { listen: address, turn_time } = cli.read<Options>("underside")
+  if turn_time < 1s {
+    fail cli.invalid("underside", "--turn-time has to be at least 1s")
+  }
+
+  with Shared = state.new(turn_time) {
     has_listened = listener.serve(
       address.host,
       address.port,
@@ -24,6 +29,7 @@ fn main() {
       port => Console.line("listening on {address.line_with_port(port)}"),
       connection => talk.handle_connection(edit connection),
       talk.send_goodbye,
+      background: state.keep_time,
     )
     if not has_listened { tasks.quit(1) }
   }

@@ -1,7 +1,7 @@
 // These tests run the real main on a simulated network and clock, so a wait takes no time and a
 // race can be repeated.
 import tasks
-import server/scenarios { checkpoint, close, send_sigterm, write_bytes }
+import server/scenarios { checkpoint, close, send_sigterm, wait, write_bytes }
 import ./help
 
 fn with_server(scenario: fn()) {
@@ -67,7 +67,7 @@ test "a round is played once both teams have ordered" with scenarios {
 
     expect send("ann", "house a1") == "ann orders: house a1\n"
     expect send("bob", "down d5").ends_with("bob changes the order to: down d5\n")
-    expect receive("cy") == "The other team has given its order.\n"
+    expect receive("cy") == "The other team has given its order. You have 180s to give yours.\n"
 
     below = send("cy", "house b2")
     expect below.contains("Your team: house b2. A rumble! The other side shoves d5 up.")
@@ -157,6 +157,36 @@ test "a player who stops reading is dropped, and holds nobody up" with scenarios
     expect reply.bytes().ends_with("You fell too far behind.\n") and reply.is_closed()
     close("bob")
     expect receive("ann") == "bob has left.\n"
+  })
+}
+
+test "a team that runs out of time passes, and a changed order doesn't restart its clock"
+    with scenarios {
+  with_server(() => {
+    _ = join("ann", "skye top")
+    _ = join("cy", "skye under")
+    _ = send("ann", "house a1")
+    wait(170s)
+    _ = send("ann", "house a2")
+    expect not receive("cy").contains("is played")
+
+    wait(10s)
+    expect receive("cy").starts_with("Time is up, so your team passes.\n\nRound 1 is played.")
+    expect receive("ann").starts_with("\nRound 1 is played. Your team: house a2.")
+  })
+}
+
+test "no clock runs until there's a rival and an order" with scenarios {
+  with_server(() => {
+    _ = join("ann", "skye top")
+    _ = send("ann", "pass")
+    wait(20m)
+    expect receive("ann") == ""
+    expect send("cy", "join skye under cy").ends_with("You have 180s to give yours.\n")
+
+    expect send("cy", "pass").contains("Round 1 is played.")
+    wait(20m)
+    expect receive("cy") == ""
   })
 }
 
