@@ -7,12 +7,19 @@ import ./screen
 import ./team { Player, Team }
 import ./terrain
 
+const time_to_return = 1h
+
 pub type Island {
   pub readonly game: Game,
   pub readonly teams: Both<Team> = Both { top: Team(), under: Team() },
   turn_time: Duration,
   deadline: MonotonicTime? = none,
+  pub readonly deserted_at: MonotonicTime? = none,
 }
+  // An island that someone is on is never taken for deserted.
+  claim if @deserted_at is not none {
+    @teams.top.players.is_empty() and @teams.under.players.is_empty()
+  }
 
 pub type Audience = player(id: Int) | team(Face)
 pub data Message { to: Audience, text: Text }
@@ -25,7 +32,11 @@ pub fn Island.new(name: Str, turn_time: Duration) -> Island {
   Island { game: Game(terrain.generate(name)), turn_time }
 }
 
-pub fn Island.is_deserted(self) -> Bool { Face.all.all(face => @teams.on(face).players.is_empty()) }
+// A game that's under way waits for its players to come back. Any other ends with its last player.
+pub fn Island.can_be_forgotten(self, now: MonotonicTime) -> Bool {
+  since = @deserted_at else return false
+  @game.rounds_played == 0 or @game.is_over() or now - since >= time_to_return
+}
 
 pub fn Island.admit(
   edit self,
@@ -37,6 +48,7 @@ pub fn Island.admit(
   face = join.face
   is_new_team = not @teams.on(face).is_founded()
   key = @teams.on(face).admit(player, join.key, fresh_key)
+  @deserted_at = none
 
   var messages: List<Message> = [
     to_team(face, "{player.name} joins the {face} team.\n"),
@@ -53,8 +65,9 @@ pub fn Island.admit(
   messages + [to_player(player, screen.picture(@game, face))] + @start_clock(face, now)
 }
 
-pub fn Island.remove(edit self, face: Face, player: Player) -> List<Message> {
+pub fn Island.remove(edit self, face: Face, player: Player, now: MonotonicTime) -> List<Message> {
   @teams.on(face).remove(player.id)
+  if Face.all.all(each => @teams.on(each).players.is_empty()) { @deserted_at = now }
   [to_team(face, "{player.name} has left.\n")]
 }
 

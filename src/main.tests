@@ -109,6 +109,7 @@ fn transcript(face: Str, other: Str, rival_moves: [Str]) -> Text {
 
   close("spy")
   close("rival")
+  wait(61m)  // This frees the island's name for the next game.
   heard
 }
 
@@ -187,6 +188,46 @@ test "no clock runs until there's a rival and an order" with scenarios {
     expect send("cy", "pass").contains("Round 1 is played.")
     wait(20m)
     expect receive("cy") == ""
+  })
+}
+
+test "a deserted game waits an hour, and still takes only its own keys" with scenarios {
+  with_server(() => {
+    key = join("ann", "skye top")
+    _ = join("cy", "skye under")
+    _ = send("ann", "house a1")
+    _ = send("cy", "pass")
+    for player in ["ann", "cy"] { close(player) }
+
+    wait(59m)
+    expect send("spy", "join skye top ann").contains("No. That face has a team.")
+    expect send("ann", "join skye top ann {key}").contains("Round 2 of 20, top face: 0 of 1 house")
+    wait(2m)
+    expect send("ann", "look").contains("Round 2 of 20")
+
+    close("ann")
+    wait(61m)
+    expect send("di", "join skye top di").contains("Round 1 of 20, top face: 0 of 0 houses")
+  })
+}
+
+test "both teams see both towns at the end, and the name is free once they leave" with scenarios {
+  with_server(() => {
+    _ = join("ann", "skye top")
+    _ = join("cy", "skye under")
+    for round in 0..20 {
+      _ = send("ann", ["down f3", "house f4"].get(round) else "pass")
+      _ = send("cy", if round == 0 { "stair h8" } else { "pass" })
+    }
+
+    ending = send("cy", "look")
+    expect ending.contains("4H") and ending.contains("5S")
+    expect ending.ends_with("The game is over. The top team wins, 19 to 0.\n")
+    expect receive("ann").ends_with(ending)
+    expect send("ann", "pass") == "No. The game is over.\n"
+
+    for player in ["ann", "cy"] { close(player) }
+    expect send("di", "join skye top di").contains("Round 1 of 20")
   })
 }
 

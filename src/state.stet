@@ -7,12 +7,13 @@ import ./command { Action, Join }
 import ./face { Face }
 import ./island { Island, Message }
 import ./outbox { Outboxes }
-import ./team { Player }
+import ./team { JoinRefusal, Player }
 
 pub shared port Shared = SharedState<State>
 
 pub type State {
   turn_time: Duration,
+  max_islands: Int = 10_000,
   islands: Table<Text, Island> = Table(),
   pub outboxes: Outboxes = Outboxes(),
   next_player_id: Int = 0,
@@ -36,18 +37,31 @@ pub fn State.join(edit self, edit tx: Tx, join: Join) -> Seat {
   @next_player_id += 1
   @outboxes.open(player.id)
 
-  if not @islands.has(join.island) { @islands.put(join.island, Island(join.island, @turn_time)) }
+  if not @islands.has(join.island) { @add_island(join.island) }
   fresh_key = codec.hex(Random.bytes(16))
   messages = @islands.at_to_edit(join.island).admit(join, player, fresh_key, Clock.monotonic())
   @deliver(edit tx, join.island, messages)
   Seat { island: join.island, face: join.face, player }
 }
 
+// If the server is full, the island that has been deserted longest makes way.
+fn State.add_island(edit self, name: Str) {
+  if @islands.size() >= @max_islands {
+    deserted = @islands.keys_where((_, island) => island.deserted_at is not none)
+    oldest = deserted.min_by(each => @islands.at(each).deserted_at else panic("it's deserted"))
+      else fail JoinRefusal.no_room
+    @islands.remove(oldest)
+  }
+
+  @islands.put(name, Island(name, @turn_time))
+}
+
 pub fn State.leave(edit self, edit tx: Tx, seat: Seat) {
   @outboxes.close(seat.player.id)
-  messages = @islands.at_to_edit(seat.island).remove(seat.face, seat.player)
+  now = Clock.monotonic()
+  messages = @islands.at_to_edit(seat.island).remove(seat.face, seat.player, now)
   @deliver(edit tx, seat.island, messages)
-  if @islands.at(seat.island).is_deserted() { @islands.remove(seat.island) }
+  if @islands.at(seat.island).can_be_forgotten(now) { @islands.remove(seat.island) }
 }
 
 pub fn State.act(edit self, edit tx: Tx, seat: Seat, action: Action) {
@@ -56,28 +70,29 @@ pub fn State.act(edit self, edit tx: Tx, seat: Seat, action: Action) {
   @deliver(edit tx, seat.island, messages)
 }
 
-// Plays the rounds whose time has run out, until it's canceled.
+// Plays the rounds whose time has run out, and forgets abandoned games, until it's canceled.
 pub fn keep_time() {
   while tasks.sleep(1s) is :woke {
     now = Clock.monotonic()
-    due = shared_state.read(
-      Shared,
-      state => state.islands.keys_where((_, island) => island.is_overdue(now)),
-    )
-    for name in due {
+    for name in shared_state.read(Shared, state => state.islands_due(now)) {
       // A panic here would otherwise end every game.
-      tasks.isolated(
-        () => shared_state.change(Shared, (state, tx) => state.tick(edit tx, name, now))
-      ) catch why {
+      tasks.isolated(() => {
+        shared_state.change(Shared, (state, tx) => state.tick(edit tx, name, now))
+      }) catch why {
         Log.line("couldn't keep time on {name}: {why}")
       }
     }
   }
 }
 
+fn State.islands_due(self, now: MonotonicTime) -> List<Text> {
+  @islands.keys_where((_, island) => island.is_overdue(now) or island.can_be_forgotten(now))
+}
+
 // This checks again, since a player may have acted since the island was found.
 fn State.tick(edit self, edit tx: Tx, name: Str, now: MonotonicTime) {
   edit island = @islands.get_to_edit(name) else return
+  if island.can_be_forgotten(now) { return @islands.remove(name) }
   if not island.is_overdue(now) { return }
   messages = island.time_out()
   @deliver(edit tx, name, messages)

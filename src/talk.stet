@@ -15,6 +15,7 @@ pub const options: listener.Options = listener.Options {
   idle_timeout: 10m,  // This is long enough to read the rules before joining.
   shutdown_timeout: 4s,
   files_per_connection: 0,
+  memory_per_connection: 160 << 10,  // a full outbox, and another that's being sent
   limits: tasks.Limits { cpu: :per_slice(10s), memory: 8 << 20 },
 }
 
