@@ -5,6 +5,7 @@ import ./face { Both, Face }
 import ./grid { Cell }
 import ./land { Land, Town, empty_town }
 import ./move { Move, Refusal }
+import ./rain
 import ./rock { Heights, Rock, Shove, can_shove, thickness }
 
 pub const round_count = 20
@@ -18,6 +19,10 @@ pub type Game { rock: Rock, sides: Both<Side>, pub readonly rounds_played: Size 
   // An order that's waiting can be carried out.
   claim every face: Face {
     if @sides.on(face).order is some(:shove(shove)) { can_shove(@rock.heights(face), shove) }
+  }
+
+  claim every face: Face {
+    if @sides.on(face).order is some(:build(_, cell)) { @sides.on(face).town[cell] is none }
   }
 
 // All that one team may know.
@@ -41,6 +46,9 @@ pub fn Game.has_ordered(self, face: Face) -> Bool { @sides.on(face).order is not
 fn Game.land(self, face: Face) -> Land { Land(@rock.heights(face), @sides.on(face).town) }
 
 pub fn Game.view(self, face: Face) -> View {
+  claim result.land.ground == @rock.heights(face) and result.land.town == @sides.on(face).town
+  claim result.land.surface == rain.surface_after_rain(result.land.ground)
+
   own = @sides.on(face)
   View {
     face,
@@ -95,6 +103,15 @@ pub fn Game.after_round(self) -> Game {
   // Each team gains a point for each house that's supplied on the face that it's then shown.
   claim every face: Face {
     result.view(face).score == @view(face).score + result.view(face).land.supplied_count()
+  }
+
+  // A house stays once it's built, and only its own team's order builds one.
+  claim every face: Face {
+    every cell: Cell {
+      before = @sides.on(face)
+      (result.sides.on(face).town[cell] == :house)
+        == (before.town[cell] == :house or before.order == :build(:house, cell))
+    }
   }
 
   var rock = copy @rock

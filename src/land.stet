@@ -31,12 +31,27 @@ pub fn Land.is_pool(self, cell: Cell) -> Bool { @surface[cell] > @ground[cell] }
 
 // The rain fills each cistern that's in a pool or beside one, and the others lose a measure.
 pub fn Land.fill_cisterns(edit self) {
+  claim @ground == old @ground and @surface == old @surface
+  claim every cell: Cell { is_after_rain(old self, cell, @town[cell]) }
+
   for cell in 0..cell_count {
+    invariant every done in 0..cell { is_after_rain(old self, done, @town[done]) }
+    invariant every left in cell..cell_count { @town[left] == (old @town)[left] }
+
     if @town[cell] is some(:cistern(measures)) {
       is_fed = @is_pool(cell) or neighbors(cell).any(other => @is_pool(other))
       @town[cell] = :cistern(if is_fed { cistern_size } else { max(measures - 1, 0) })
     }
   }
+}
+
+spec fn is_after_rain(before: Land, cell: Cell, after: Building?) -> Bool {
+  some(:cistern(had)) = before.town[cell] else return after == before.town[cell]
+  is_fed = any near: Cell {
+    (near == cell or touches(cell, near)) and not is_dry(before, near)
+  }
+
+  after is some(:cistern(has)) and has == if is_fed { 3 } else { max(had - 1, 0) }
 }
 
 fn Land.has_water(self, cell: Cell) -> Bool {
