@@ -17,6 +17,8 @@ pub fn Outboxes.visit(edit self, edit visitor: Visitor) { @by_player.visit(edit 
 
 pub fn Outboxes.open(edit self, player: Int) { @by_player.put(player, Outbox {}) }
 
+pub fn Outboxes.is_open(self, player: Int) -> Bool { @by_player.has(player) }
+
 pub fn Outboxes.close(edit self, player: Int) { @by_player.remove(player) }
 
 // What a player's task waits on.

@@ -57,6 +57,7 @@ fn State.add_island(edit self, name: Str) {
 }
 
 pub fn State.leave(edit self, edit tx: Tx, seat: Seat) {
+  if not @outboxes.is_open(seat.player.id) { return }  // An interrupted cleanup runs again.
   @outboxes.close(seat.player.id)
   now = Clock.monotonic()
   messages = @islands.at_to_edit(seat.island).remove(seat.face, seat.player, now)

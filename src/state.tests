@@ -25,3 +25,10 @@ test "a full server gives up its oldest deserted game, and never one with a play
   _ = state.arrive("busy", :under)
   expect state.islands.keys().sorted() == ["busy", "mull", "skye"]
 }
+
+test "leaving twice is harmless" {
+  var state = State { turn_time: 3m }, tx = Tx.for_test()
+  seat = state.arrive("skye", :top)
+  for _ in 0..2 { state.leave(edit tx, seat) }
+  expect state.islands.is_empty()
+}
