@@ -39,6 +39,6 @@ pub const rules: Text = """
   CISTERNS  Rain fills one to {cistern_size} if it's in or beside a pool. Otherwise it loses
             1 a round. Until it's empty, people can walk to it for water.
   SECRETS   You feel their shoves, but see their town and score only at the end.
-            A new peak on your face is a pool on theirs. Push it down!
+            A new peak on your face may be their pool. Push it down!
 
   """

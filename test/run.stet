@@ -1,0 +1,79 @@
+// Plays whole games against the built server over real sockets: a hundred at once, and one with
+// two full teams who send the longest lines.
+//
+// This runs in an empty folder, with the program's path in PROGRAM and a free port in PORT.
+import exec
+import net
+import settings
+import tasks
+import unix
+
+type Client { socket: net.Conn, unread: Text = "" }
+
+fn Client.send(self, line: Str) { @socket.add("{line}\n".bytes) }
+
+// Skips to the next line that starts with `prefix`, and returns the rest of that line.
+fn Client.expect_line(edit self, prefix: Str) -> Text {
+  loop {
+    (first, after) = @unread.cut('\n')
+    if after is some(rest) {
+      line = copy first
+      @unread = copy rest
+      if line.strip_prefix(prefix) is some(found) { return found }
+    } else {
+      bytes = @socket.next() else panic("the connection closed before: {prefix}")
+      @unread.add(bytes.utf8_lossy())
+    }
+  }
+}
+
+// Connects `size` players to one face.
+fn team(port: net.Port, place: Str, size: Int) -> List<Client> {
+  var clients = List<Client>(), key = ""
+  for number in 0..size {
+    var client = Client { socket: net.connect("127.0.0.1", port) }
+    client.send("join {place} player-{number.zero_pad(13)} {key}")
+    key = client.expect_line("Teammates join with: join {place} NAME ")
+    clients.push(client)
+  }
+
+  clients
+}
+
+// The top team gives `orders` and then passes, and the under team only passes.
+fn play(port: net.Port, island: Str, team_size: Int, orders: [Str]) -> Text {
+  var top = team(port, "{island} top", team_size), under = team(port, "{island} under", team_size)
+  for round in 0..20 {
+    top[round % team_size].send("say {"x".repeat(508)}\n{orders.get(round) else "pass"}")
+    under[round % team_size].send("pass")
+    for edit client in top { _ = client.expect_line("Round {round + 1} is played.") }
+    for edit client in under { _ = client.expect_line("Round {round + 1} is played.") }
+  }
+
+  verdict = top[0].expect_line("The game is over. ")
+  if under[0].expect_line("The game is over. ") != verdict { panic("the teams' verdicts differ") }
+  verdict
+}
+
+fn main() {
+  program = Env.get("PROGRAM") else panic("PROGRAM isn't set")
+  port = settings.port("PORT") else panic("PORT isn't set")
+  command = exec.any_program(program, ["--listen", "127.0.0.1:{port}"])
+  :started(server) = exec.start(command, exec.Start { output: :pipe, error: :inherit })
+    else panic("the server didn't start")
+  if Exec.stream(server, :output)?.next() is none { panic("the server didn't start") }
+
+  // The three houses are supplied from rounds 2, 3 and 5.
+  verdict = play(port, "skye", 16, ["down f3", "house f4", "house f2", "stair e3", "house d3"])
+  if verdict != "The top team wins, {19 + 18 + 16} to 0." { panic("wrong verdict: {verdict}") }
+
+  // An island starts dry, so with no shoves nobody scores.
+  verdicts = tasks.map_index(100, number => play(port, "island-{number}", 1, ["house d4"]))
+  if verdicts.any(each => each != "It's a draw, at 0 each.") { panic("a dry house scored") }
+
+  // On Windows, :term is a kill.
+  stopped = exec.stop(server, :term, 10s)
+  if stopped is not :exited(0) and Process.system() is not :windows {
+    panic("the server didn't stop cleanly")
+  }
+}
