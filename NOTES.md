@@ -21,3 +21,19 @@ owner is likeliest to want changed.
 4. Until the game ends, nothing that we're told depends on what the other team has built.
 5. Nobody gets onto our face without our team's key.
 6. Each team gets one turn a round, and neither face has an advantage.
+
+## Other rules that a player would notice
+- Commands and names ignore case. A name is 1 to 20 letters, digits, dashes or underscores, and two
+  players may share one, so that someone who was cut off can come straight back.
+- An island's landscape comes from its name, so the same name gives the same start.
+- If both teams shove one column, the shoves cancel or add up, and it stops at height 0 or 8.
+- A building goes up even if the same round floods its column. It can't be removed.
+- To the other team, a build, a pass and running out of time all look the same.
+- A team can order before it has a rival. No clock runs until the rival arrives.
+- `who` names the players on both faces.
+- When the last player leaves, a game that's under way is kept for an hour. One that's over, or has
+  had no round played, is forgotten at once, along with its keys.
+- A team has up to 16 players, and the server up to 10,000 islands. When it's full, the game that has
+  been deserted longest makes way. If there's none, a new island is refused.
+- A connection is closed for a wrong key, a line of over 512 bytes, 64 KB of unread messages, or ten
+  minutes of silence before it joins. A typo doesn't close it.
