@@ -7,6 +7,8 @@ pub const cell_count = side * side
 pub type Cell = Int where 0 <= it < cell_count
 
 pub fn is_edge(cell: Cell) -> Bool {
+  claim result == (neighbors(cell).size < 4)
+
   cell % side == 0 or cell % side == side - 1 or cell < side or cell >= cell_count - side
 }
 
