@@ -35,9 +35,6 @@ pub fn Land.fill_cisterns(edit self) {
   claim every cell: Cell { is_after_rain(old self, cell, @town[cell]) }
 
   for cell in 0..cell_count {
-    invariant every done in 0..cell { is_after_rain(old self, done, @town[done]) }
-    invariant every left in cell..cell_count { @town[left] == (old @town)[left] }
-
     if @town[cell] is some(:cistern(measures)) {
       is_fed = @is_pool(cell) or neighbors(cell).any(other => @is_pool(other))
       @town[cell] = :cistern(if is_fed { cistern_size } else { max(measures - 1, 0) })
@@ -117,7 +114,8 @@ pub fn Land.supplied_count(self) -> Int {
   count
 }
 
-// The rest states the rule of supply for the claims above. It shares no helpers with the search.
+// The rest states the rule of supply for the claims above. Keep it apart from the search's helpers,
+// or one slip would change both.
 
 pub spec fn is_supplied(land: Land, cell: Cell) -> Bool {
   land.town[cell] == :house

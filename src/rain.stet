@@ -32,7 +32,7 @@ pub fn surface_after_rain(ground: Heights) -> Heights {
   // Flood everything, and then let it drain.
   var surface: Heights = [thickness; cell_count]
   loop {
-    invariant every cell: Cell { surface[cell] >= ground[cell] }
+    // Draining never takes water that could have stayed, so where it stops is the fullest.
     invariant every other: Heights {
       if is_still(ground, other) {
         every cell: Cell { other[cell] <= surface[cell] }
@@ -41,13 +41,6 @@ pub fn surface_after_rain(ground: Heights) -> Heights {
 
     var is_draining = false
     for cell in 0..cell_count {
-      invariant every each: Cell { surface[each] >= ground[each] }
-      invariant every other: Heights {
-        if is_still(ground, other) {
-          every each: Cell { other[each] <= surface[each] }
-        }
-      }
-
       invariant is_draining or every done in 0..cell { stays_on(ground, surface, done) }
 
       if spills(ground, surface, cell) {

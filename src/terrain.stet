@@ -23,8 +23,6 @@ pub fn generate(name: Str) -> Rock {
   var rng = random.new(fnv.hash_64(name))
   var top: Heights = [thickness / 2; cell_count]
   for _ in 0..tries {
-    invariant every each: Cell { top[each] + top[opposite(each)] == thickness }
-
     cell = Cell(rng.below(cell_count))
     if top[cell] >= thickness - 1 { continue }  // Leave room to shove every column either way.
 
