@@ -1,5 +1,4 @@
 // The island's rock. Each column slides as a whole, so it has one position and two heights.
-import arrays
 import ./face { Face }
 import ./grid { Cell, cell_count }
 
@@ -30,10 +29,14 @@ pub type Rock { top: Heights }
 pub fn Rock.new(top: Heights) -> Rock { Rock { top } }
 
 pub fn Rock.heights(self, face: Face) -> Heights {
-  match face {
-    :top => @top
-    :under => arrays.map(@top, height => Height(thickness - height))
+  claim every cell: Cell {
+    result[cell] == if face is :top { @top[cell] } else { thickness - @top[cell] }
   }
+
+  if face is :top { return @top }
+  var under = copy @top
+  for cell in 0..cell_count { under[cell] = thickness - @top[cell] }
+  under
 }
 
 // Every column has the same thickness, always. So a step up on one face is a step down on the
