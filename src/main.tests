@@ -163,9 +163,10 @@ test "a player who stops reading is dropped, and holds nobody up" with scenarios
 
 test "a team that runs out of time passes, and a changed order doesn't restart its clock"
     with scenarios {
+  (prompt, late) = each(("top", "under"), ("under", "top"))
   with_server(() => {
-    _ = join("ann", "skye top")
-    _ = join("cy", "skye under")
+    _ = join("ann", "skye {prompt}")
+    _ = join("cy", "skye {late}")
     _ = send("ann", "house a1")
     wait(170s)
     _ = send("ann", "house a2")
@@ -174,6 +175,31 @@ test "a team that runs out of time passes, and a changed order doesn't restart i
     wait(10s)
     expect receive("cy").starts_with("Time is up, so your team passes.\n\nRound 1 is played.")
     expect receive("ann").starts_with("\nRound 1 is played. Your team: house a2.")
+  })
+}
+
+test "--turn-time sets how long a team has, in every round" with scenarios {
+  seconds = each(5, 300)
+  scenarios.run(main, settings: ["--listen", "127.0.0.1:8090", "--turn-time", "{seconds}s"], () => {
+    _ = join("ann", "skye top")
+    _ = join("cy", "skye under")
+    for round in 1..=2 {
+      _ = send("ann", "pass")
+      wait(Duration.from_seconds(seconds - 1))
+      expect receive("cy")
+        == "The other team has given its order. You have {seconds}s to give yours.\n"
+
+      wait(1s)
+      expect receive("cy").starts_with("Time is up, so your team passes.\n\nRound {round} is")
+    }
+  })
+}
+
+test "the server won't start with a turn of under a second" with scenarios {
+  time = each("0s", "999ms")
+  scenarios.run(main, autostart: false, () => {
+    ended = scenarios.run_command("--listen 127.0.0.1:8090 --turn-time {time}")
+    expect ended.exit_code == 2 and ended.stderr.contains("--turn-time has to be at least 1s")
   })
 }
 
