@@ -268,6 +268,54 @@ test "a typo keeps the connection open, and an overlong line closes it" with sce
   })
 }
 
+test "a line can have 512 bytes, and no more" with scenarios {
+  with_server(() => {
+    _ = join("ann", "skye top")
+    speech = "x".repeat(512 - "say ".size)
+    expect send("ann", "say {speech}") == "<ann> {speech}\n"
+    expect send("ann", "say {speech}x") == "That line was too long.\n"
+  })
+}
+
+test "ten minutes of silence closes a connection, unless it has joined" with scenarios {
+  with_server(() => {
+    _ = join("ann", "skye top")
+    _ = send("visitor", "help")
+    wait(5m)
+    _ = send("visitor", "rules")  // This starts the ten minutes again.
+
+    wait(595s)
+    early = write_bytes("visitor", "", 1s)
+    expect early.bytes() == "" and not early.is_closed()
+
+    wait(5s)
+    late = write_bytes("visitor", "", 1s)
+    expect late.bytes() == "You were silent for too long.\n" and late.is_closed()
+    expect send("ann", "who") == "The top team: ann\nThe under team: (nobody)\n"
+  })
+}
+
+test "quit closes a connection that hasn't joined, after the replies that it's owed"
+    with scenarios {
+  with_server(() => {
+    reply = write_bytes("visitor", "help\nquit\nrules\n", 1s)
+    expect reply.bytes() == help.greeting + help.commands and reply.is_closed()
+  })
+}
+
+test "quit frees a player's seat, and leaves the order that they gave before it" with scenarios {
+  with_server(() => {
+    _ = join("bob", "skye top", join("ann", "skye top"))
+    _ = receive("ann")
+    reply = write_bytes("bob", "house a1\nquit\nhouse a2\n", 1s)
+    expect reply.bytes() == "bob orders: house a1\n" and reply.is_closed()
+
+    expect receive("ann") == "bob orders: house a1\nbob has left.\n"
+    expect send("ann", "who") == "The top team: ann\nThe under team: (nobody)\n"
+    expect send("ann", "look").ends_with("Your order: house a1.\n")
+  })
+}
+
 test "a shutdown doesn't wait for an idle player" with scenarios {
   with_server(() => {
     _ = join("ann", "skye top")
