@@ -124,6 +124,54 @@ test "a team is sent the same bytes, whatever the other builds" with scenarios {
   })
 }
 
+// Plays all but the last round, with players coming and going on both faces, and each team running
+// out of time. Returns what's sent to everyone outside the rival's team, and then the rival's map.
+fn eventful_game(face: Str, other: Str, rival_moves: [Str]) -> (Text, Text) {
+  key = join("spy", "skye {face}")
+  rival_key = join("rival", "skye {other}")
+  _ = join("neighbor", "mull {other}")
+  var heard = ""
+  for round in 1..=19 {
+    heard += send("mate", "join skye {face} mate {key}").replace(key, "KEY")
+    _ = join("guest", "skye {other}", rival_key)
+    move = rival_moves.get(round - 1) else "pass"
+    _ = send("guest", "look\nwater\nwho\ntry {move}\nsay {move}\nquit")
+    close("guest")
+
+    // The spy runs out of time in round 8, and the rival in round 9.
+    if round != 9 { _ = send("rival", move) }
+    heard += send("spy", "look\nwater\nwho\ntry house d4\nsay hello\nhelp\nrules")
+    heard += send("stranger", "join skye {other} stranger\nlook\nwho")
+    if round != 8 { heard += send("spy", "pass") }
+    if round is 8 | 9 { wait(11s) }
+
+    close("mate")
+    heard += receive("spy") + receive("neighbor")
+  }
+
+  _ = receive("rival")
+  rival_map = send("rival", "look")
+  for player in ["spy", "rival", "neighbor", "stranger"] { close(player) }
+  wait(61m)  // This frees the island's name for the next game.
+  (heard, rival_map)
+}
+
+test "nobody else can tell that a team is scoring, whoever joins, leaves or runs out of time"
+    with scenarios {
+  (face, other, moves) = each(
+    ("under", "top", ["down f3", "house f4", "house f2", "stair e3", "house d3", "cistern g3"]),
+    ("top", "under", ["down c6", "house c5", "house c7", "stair d6", "house e6", "cistern b6"]),
+  )
+  scenarios.run(main, settings: ["--listen", "127.0.0.1:8090", "--turn-time", "10s"], () => {
+    (beside_idle, idle_map) = eventful_game(face, other, moves[..1])
+    (beside_busy, busy_map) = eventful_game(face, other, moves)
+    expect idle_map.contains("Round 20 of 20, {other} face: 0 of 0 houses supplied, score 0.")
+    expect busy_map.contains("Round 20 of 20, {other} face: 3 of 3 houses supplied, score 50.")
+    expect beside_idle.count("Time is up") == 1
+    expect beside_idle == beside_busy
+  })
+}
+
 test "talk stays in the team, and trying an order doesn't give it" with scenarios {
   with_server(() => {
     _ = join("bob", "skye top", join("ann", "skye top"))
