@@ -3,7 +3,7 @@
 // The towns are private to this module. Other code sees one face at a time, as a View.
 import ./face { Both, Face }
 import ./grid { Cell }
-import ./land { Land, Town, empty_town }
+import ./land { Building, Land, Town, empty_town, is_after_rain }
 import ./move { Move, Refusal }
 import ./rain
 import ./rock { Heights, Rock, Shove, can_shove, thickness }
@@ -114,6 +114,18 @@ pub fn Game.after_round(self) -> Game {
     }
   }
 
+  // Every building stays where it's ordered, and the rain then falls once, on the new ground.
+  claim every face: Face {
+    every cell: Cell {
+      is_after_rain(
+        result.view(face).land,
+        cell,
+        built_on(@sides.on(face), cell),
+        result.view(face).land.town[cell],
+      )
+    }
+  }
+
   var rock = copy @rock
   if shove_in(@sides.top.order) is some(shove) { rock.shove(:top, shove) }
   if shove_in(@sides.under.order) is some(shove) { rock.shove(:under, shove) }
@@ -139,6 +151,27 @@ pub fn View.preview(self, move: Move) -> Land {
 // How far an order asks to raise a column.
 spec fn push(order: Move?, cell: Cell) -> Int {
   if order is some(:shove(shove)) and shove.cell == cell { shove.direction.step } else { 0 }
+}
+
+// What stands on a column once the team's order is carried out. A new cistern is empty.
+spec fn built_on(side: Side, cell: Cell) -> Building? {
+  match side.order {
+    some(:build(:house, at)) if at == cell => :house
+    some(:build(:stair, at)) if at == cell => :stair
+    some(:build(:cistern, at)) if at == cell => :cistern(0)
+    else => side.town[cell]
+  }
+}
+
+// Nothing that a team builds makes water. With no pool and none stored, it can't score.
+pub proof fn water_never_comes_from_nowhere(game: Game, face: Face) {
+  require not game.is_over()
+  require every cell: Cell { game.sides.on(face).town[cell] is not some(:cistern(1..=3)) }
+
+  spec after = game.after_round().view(face)
+  claim if after.land.surface == after.land.ground { after.score == game.view(face).score }
+
+  if after.land.surface == after.land.ground { land.none_are_supplied_without_water(after.land) }
 }
 
 // Buildings ride on their columns, so only the ground differs after a shove.

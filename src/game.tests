@@ -47,6 +47,16 @@ test "a cistern supplies a house for two rounds after its pool has gone" {
   expect game.view(:top).score == 3
 }
 
+test "a cistern starts empty, and stays so until there's a pool beside it" {
+  var game = game_on("")
+  game.play(build(:house, "f4"), :pass)
+  game.play(build(:cistern, "e4"), :pass)
+  expect game.view(:top).land.town == town_with("e4=0 f4=H") and game.view(:top).score == 0
+
+  game.play(:pass, up("d4"))
+  expect game.view(:top).land.town == town_with("e4=3 f4=H") and game.view(:top).score == 1
+}
+
 test "a house that's flooded as it's built stays, and scores nothing" {
   var game = game_on("")
   game.play(build(:house, "d4"), up("d4"))

@@ -32,7 +32,9 @@ pub fn Land.is_pool(self, cell: Cell) -> Bool { @surface[cell] > @ground[cell] }
 // The rain fills each cistern that's in a pool or beside one, and the others lose a measure.
 pub fn Land.fill_cisterns(edit self) {
   claim @ground == old @ground and @surface == old @surface
-  claim every cell: Cell { is_after_rain(old self, cell, @town[cell]) }
+  claim every cell: Cell {
+    is_after_rain(old self, cell, (old @town)[cell], @town[cell])
+  }
 
   for cell in 0..cell_count {
     if @town[cell] is some(:cistern(measures)) {
@@ -42,10 +44,11 @@ pub fn Land.fill_cisterns(edit self) {
   }
 }
 
-spec fn is_after_rain(before: Land, cell: Cell, after: Building?) -> Bool {
-  some(:cistern(had)) = before.town[cell] else return after == before.town[cell]
+// Whether one rain, with the pools of `land`, turns what was on a column into `after`.
+pub spec fn is_after_rain(land: Land, cell: Cell, before: Building?, after: Building?) -> Bool {
+  some(:cistern(had)) = before else return after == before
   is_fed = any near: Cell {
-    (near == cell or touches(cell, near)) and not is_dry(before, near)
+    (near == cell or touches(cell, near)) and not is_dry(land, near)
   }
 
   after is some(:cistern(has)) and has == if is_fed { 3 } else { max(had - 1, 0) }
@@ -112,6 +115,15 @@ pub fn Land.supplied_count(self) -> Int {
   }
 
   count
+}
+
+pub proof fn none_are_supplied_without_water(land: Land) {
+  require land.surface == land.ground
+  require every cell: Cell { land.town[cell] is not some(:cistern(1..=3)) }
+
+  claim land.supplied_count() == 0
+
+  prove every cell: Cell { not is_supplied(land, cell) }
 }
 
 // The rest states the rule of supply for the claims above. Keep it apart from the search's helpers,
