@@ -37,9 +37,21 @@ pub data View {
   last_rival_shove: Shove?,  // as this face felt it
 }
 
-pub fn Game.new(rock: Rock) -> Game { Game { rock, sides: Both { top: Side {}, under: Side {} } } }
+pub fn Game.new(rock: Rock) -> Game {
+  claim result.rock == rock and result.rounds_played == 0
+  claim every face: Face {
+    side = result.sides.on(face)
+    side.score == 0 and side.order is none and every building in side.town { building is none }
+  }
 
-pub fn Game.is_over(self) -> Bool { @rounds_played == round_count }
+  Game { rock, sides: Both { top: Side {}, under: Side {} } }
+}
+
+pub fn Game.is_over(self) -> Bool {
+  claim result == (@rounds_played >= 20)
+
+  @rounds_played == round_count
+}
 
 pub fn Game.has_ordered(self, face: Face) -> Bool { @sides.on(face).order is not none }
 
@@ -48,6 +60,8 @@ fn Game.land(self, face: Face) -> Land { Land(@rock.heights(face), @sides.on(fac
 pub fn Game.view(self, face: Face) -> View {
   claim result.land.ground == @rock.heights(face) and result.land.town == @sides.on(face).town
   claim result.land.surface == rain.surface_after_rain(result.land.ground)
+  claim result.face == face and result.rounds_played == @rounds_played
+  claim result.score == @sides.on(face).score
 
   own = @sides.on(face)
   View {
@@ -65,7 +79,19 @@ pub fn Game.view(self, face: Face) -> View {
 fn shove_in(move: Move?) -> Shove? { (try move).as_shove() }
 
 pub fn Game.refusal(self, face: Face, move: Move) -> Refusal? {
+  // An order is accepted exactly if the rules allow it.
+  claim (result is none) == (not @is_over() and is_allowed(move, @view(face).land))
+
   if @is_over() { :game_is_over } else { move.refusal_on(@land(face)) }
+}
+
+spec fn is_allowed(move: Move, land: Land) -> Bool {
+  match move {
+    :shove(Shove { cell, direction: :up }) => land.ground[cell] < 8
+    :shove(Shove { cell, direction: :down }) => land.ground[cell] > 0
+    :build(_, cell) => land.town[cell] is none and land.surface[cell] <= land.ground[cell]
+    :pass => true
+  }
 }
 
 // Sets a team's move for this round, in place of any earlier one. Nothing happens until it's
@@ -150,7 +176,8 @@ pub fn View.preview(self, move: Move) -> Land {
 
 // How far an order asks to raise a column.
 spec fn push(order: Move?, cell: Cell) -> Int {
-  if order is some(:shove(shove)) and shove.cell == cell { shove.direction.step } else { 0 }
+  some(:shove(shove)) = order else return 0
+  if shove.cell != cell { 0 } else if shove.direction is :up { 1 } else { -1 }
 }
 
 // What stands on a column once the team's order is carried out. A new cistern is empty.

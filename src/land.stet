@@ -96,7 +96,7 @@ fn Land.walk_within(self, from: Cell, steps: Int) -> List<Cell>? {
 // Returns a shortest walk to water, if there's a house here that's supplied.
 pub fn Land.walk_from_house(self, cell: Cell) -> List<Cell>? {
   claim (result is not none) == is_supplied(self, cell)
-  claim if result is some(walk) { is_walk(self, cell, max_steps, walk) }
+  claim if result is some(walk) { is_walk(self, cell, 3, walk) }
 
   if @town[cell] != :house or @is_pool(cell) { return none }
   for steps in 1..max_steps {
@@ -132,7 +132,7 @@ pub proof fn none_are_supplied_without_water(land: Land) {
 pub spec fn is_supplied(land: Land, cell: Cell) -> Bool {
   land.town[cell] == :house
     and is_dry(land, cell)
-    and any walk: [Cell] { is_walk(land, cell, max_steps, walk) }
+    and any walk: [Cell] { is_walk(land, cell, 3, walk) }
 }
 
 // A walk ends at standing water, and on the way it only crosses open ground and stairs.

@@ -42,7 +42,7 @@ pub fn Rock.heights(self, face: Face) -> Heights {
 // Every column has the same thickness, always. So a step up on one face is a step down on the
 // other.
 pub proof fn thickness_is_kept(rock: Rock, cell: Cell) {
-  claim rock.heights(:top)[cell] + rock.heights(:under)[cell] == thickness
+  claim rock.heights(:top)[cell] + rock.heights(:under)[cell] == 8
 }
 
 pub fn can_shove(heights: Heights, shove: Shove) -> Bool {
