@@ -211,6 +211,33 @@ fn Side.after_round(self, ground: Heights) -> Side {
   Side { town: land.town, score: @score + land.supplied_count(), last_move: @order else :pass }
 }
 
+// Neither face has an advantage. Take two games in which the teams are on opposite faces. Each team
+// sees the same in both, and may give the same orders, and that's still so after any round.
+spec fn are_swapped(a: Game, b: Game) -> Bool {
+  a.rock.heights(:top) == b.rock.heights(:under)
+    and a.rounds_played == b.rounds_played
+    and a.sides.top == b.sides.under
+    and a.sides.under == b.sides.top
+}
+
+pub proof fn faces_look_alike(a: Game, b: Game, face: Face, move: Move) {
+  require are_swapped(a, b)
+
+  claim a.view(face) == View { ..b.view(face.other()), face }
+  claim a.refusal(face, move) == b.refusal(face.other(), move)
+
+  prove a.rock.heights(face) == b.rock.heights(face.other())
+}
+
+pub proof fn faces_play_alike(a: Game, b: Game) {
+  require are_swapped(a, b), not a.is_over()
+
+  claim are_swapped(a.after_round(), b.after_round())
+
+  prove a.after_round().rock.heights(:top) == b.after_round().rock.heights(:under)
+  prove a.after_round().rock.heights(:under) == b.after_round().rock.heights(:top)
+}
+
 // The rest proves that a team's view never depends on what the other team has built. Take two games
 // that differ only in that. They look the same, and they still do after any order or round.
 

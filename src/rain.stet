@@ -11,7 +11,7 @@ spec fn stays_on(ground: Heights, surface: Heights, cell: Cell) -> Bool {
     })
 }
 
-spec fn is_still(ground: Heights, surface: Heights) -> Bool {
+pub spec fn is_still(ground: Heights, surface: Heights) -> Bool {
   every cell: Cell {
     surface[cell] >= ground[cell] and stays_on(ground, surface, cell)
   }
@@ -19,6 +19,8 @@ spec fn is_still(ground: Heights, surface: Heights) -> Bool {
 
 // Returns the height of each column's surface, which is above the ground where there's a pool.
 pub fn surface_after_rain(ground: Heights) -> Heights {
+  claim terminates
+
   // No water stands where it could run off.
   claim is_still(ground, result)
 
@@ -39,8 +41,12 @@ pub fn surface_after_rain(ground: Heights) -> Heights {
       }
     }
 
+    decreases surface.sum()
+
+    spec water = surface.sum()
     var is_draining = false
     for cell in 0..cell_count {
+      invariant surface.sum() + Int(is_draining) <= water
       invariant is_draining or every done in 0..cell { stays_on(ground, surface, done) }
 
       if spills(ground, surface, cell) {
