@@ -21,6 +21,39 @@ pub type Island {
     @teams.top.players.is_empty() and @teams.under.players.is_empty()
   }
 
+  claim every method {
+    if is_clock_right(old self) { is_clock_right(self) }
+  }
+
+  // Nothing buys a team more time, or takes any away.
+  claim every method {
+    if old @deadline is not none and @game.rounds_played == (old @game).rounds_played {
+      @deadline == old @deadline
+    }
+  }
+
+// A round never waits once both teams have ordered, and a clock runs exactly while it waits for a
+// team that has arrived.
+spec fn is_clock_right(island: Island) -> Bool {
+  not (island.game.has_ordered(:top) and island.game.has_ordered(:under))
+    and (island.deadline is not none)
+      == (keeps_rival_waiting(island, :top) or keeps_rival_waiting(island, :under))
+}
+
+spec fn keeps_rival_waiting(island: Island, face: Face) -> Bool {
+  island.teams.on(face).is_founded() and island.game.has_ordered(face.other())
+}
+
+// A clock that starts gives its team the whole turn time.
+spec fn gives_full_time(before: Island, after: Island, now: MonotonicTime) -> Bool {
+  after.turn_time == before.turn_time
+    and if before.deadline is none and after.deadline is some(deadline) {
+      deadline == now + before.turn_time
+    } else {
+      true
+    }
+}
+
 pub type Audience = player(id: Int) | team(Face)
 pub data Message { to: Audience, text: Text }
 
@@ -29,6 +62,9 @@ fn to_player(player: Player, text: Str) -> Message { Message { to: :player(playe
 fn to_team(face: Face, text: Str) -> Message { Message { to: :team(face), text } }
 
 pub fn Island.new(name: Str, turn_time: Duration) -> Island {
+  claim is_clock_right(result) and result.turn_time == turn_time
+  claim result.game == Game(terrain.generate(name))
+
   Island { game: Game(terrain.generate(name)), turn_time }
 }
 
@@ -45,6 +81,8 @@ pub fn Island.admit(
   fresh_key: Str,
   now: MonotonicTime,
 ) -> List<Message> {
+  claim @game == old @game and gives_full_time(old self, self, now)
+
   face = join.face
   is_new_team = not @teams.on(face).is_founded()
   key = @teams.on(face).admit(player, join.key, fresh_key)
@@ -66,6 +104,8 @@ pub fn Island.admit(
 }
 
 pub fn Island.remove(edit self, face: Face, player: Player, now: MonotonicTime) -> List<Message> {
+  claim @game == old @game and gives_full_time(old self, self, now)
+
   @teams.on(face).remove(player.id)
   if Face.all.all(each => @teams.on(each).players.is_empty()) { @deserted_at = now }
   [to_team(face, "{player.name} has left.\n")]
@@ -78,6 +118,16 @@ pub fn Island.act(
   action: Action,
   now: MonotonicTime,
 ) -> List<Message> {
+  claim gives_full_time(old self, self, now)
+
+  // Only an order that's accepted changes the game. If the rival's is waiting, one round is played.
+  claim if action is :order(move) and (old @game).refusal(face, move) is none {
+    ordered = with_order(old @game, face, move)
+    @game == if (old @game).has_ordered(face.other()) { ordered.after_round() } else { ordered }
+  } else {
+    @game == old @game
+  }
+
   match action {
     :order(move) => @order(face, player, move, now)
     :preview(move) => [to_player(player, @preview(face, move))]
@@ -86,6 +136,13 @@ pub fn Island.act(
     :look => [to_player(player, screen.picture(@game, face))]
     :water => [to_player(player, screen.water_report(@game.view(face).land))]
   }
+}
+
+// This is for the claim above, which can't call a method that edits.
+fn with_order(game: Game, face: Face, move: Move) -> Game {
+  var ordered = copy game
+  ordered.order(face, move)
+  ordered
 }
 
 fn Island.preview(self, face: Face, move: Move) -> Text {
@@ -136,6 +193,13 @@ pub fn Island.is_overdue(self, now: MonotonicTime) -> Bool {
 
 // Plays the round without the late team's order.
 pub fn Island.time_out(edit self) -> List<Message> {
+  claim @game == (old @game).after_round() and @turn_time == old @turn_time
+
+  // The team that's told that its time is up is the one that hadn't ordered.
+  claim if is_clock_right(old self) and old @deadline is not none {
+    result.first()?.to is some(:team(told)) and not (old @game).has_ordered(told)
+  }
+
   late = if @game.has_ordered(:top) { Face.under } else { Face.top }
   [to_team(late, "Time is up, so your team passes.\n")] + @play_round()
 }
