@@ -241,19 +241,24 @@ pub proof fn faces_play_alike(a: Game, b: Game) {
 // The rest proves that a team's view never depends on what the other team has built. Take two games
 // that differ only in that. They look the same, and they still do after any order or round.
 
-// This leaves the rival's town and score free, and whether each of its moves is a build or a pass.
-spec fn differ_only_in_secrets(a: Game, b: Game, face: Face) -> Bool {
+// This leaves free the rival's town, its score, which order it has waiting, and whether its last
+// move was a build or a pass.
+pub spec fn differ_only_in_secrets(a: Game, b: Game, face: Face) -> Bool {
   rival_a = a.sides.on(face.other())
   rival_b = b.sides.on(face.other())
   a.rock == b.rock
     and a.rounds_played == b.rounds_played
     and a.sides.on(face) == b.sides.on(face)
     and (rival_a.order is none) == (rival_b.order is none)
-    and is_same_shove(rival_a.order, rival_b.order)
     and is_same_shove(rival_a.last_move, rival_b.last_move)
 }
 
-spec fn is_same_shove(a: Move?, b: Move?) -> Bool {
+// Whether the order that `face` has waiting will feel the same in both games, once it's played.
+pub spec fn will_feel_the_same(a: Game, b: Game, face: Face) -> Bool {
+  is_same_shove(a.sides.on(face).order, b.sides.on(face).order)
+}
+
+pub spec fn is_same_shove(a: Move?, b: Move?) -> Bool {
   if a is some(:shove(_)) or b is some(:shove(_)) { a == b } else { true }
 }
 
@@ -266,11 +271,12 @@ pub proof fn secrets_are_not_seen(a: Game, b: Game, face: Face, move: Move) {
 
 pub proof fn secrets_outlast_a_round(a: Game, b: Game, face: Face) {
   require differ_only_in_secrets(a, b, face), not a.is_over()
+  require will_feel_the_same(a, b, face.other())
 
   claim differ_only_in_secrets(a.after_round(), b.after_round(), face)
 }
 
-// `mover` gives an order in each game. If it's the rival, it may build different things.
+// `mover` gives an order in each game. If it's the rival, it may give different ones.
 pub fn secrets_outlast_an_order(
   a: Game,
   b: Game,
@@ -280,12 +286,21 @@ pub fn secrets_outlast_an_order(
   in_b: Move,
 ) -> ProofOnly<Bool> {
   proved require differ_only_in_secrets(a, b, face)
-  proved require if mover == face { in_a == in_b } else { is_same_shove(in_a, in_b) }
+  proved require if mover == face { in_a == in_b }
 
   claim if succeeds { result }
 
   var next_a = copy a, next_b = copy b
   next_a.order(mover, in_a)
   next_b.order(mover, in_b)
-  proof_only(differ_only_in_secrets(next_a, next_b, face))
+  spec is_alike = if mover == face {
+    will_feel_the_same(a, b, face.other())
+  } else {
+    is_same_shove(in_a, in_b)
+  }
+
+  proof_only(
+    differ_only_in_secrets(next_a, next_b, face)
+      and will_feel_the_same(next_a, next_b, face.other()) == is_alike
+  )
 }
