@@ -15,8 +15,14 @@ data Side { town: Town = empty_town, score: Int = 0, order: Move? = none, last_m
 
 pub type Game { rock: Rock, sides: Both<Side>, pub readonly rounds_played: Size = 0 }
   claim @rounds_played <= round_count
+  claim every face: Face {
+    0 <= @sides.on(face).score <= @rounds_played * grid.cell_count
+  }
 
   // An order that's waiting can be carried out.
+  claim every face: Face {
+    @sides.on(face).order is none or @rounds_played < round_count
+  }
   claim every face: Face {
     if @sides.on(face).order is some(:shove(shove)) { can_shove(@rock.heights(face), shove) }
   }

@@ -1,4 +1,6 @@
 // One game and its two teams. Whatever happens here returns the messages that it causes.
+part secrecy
+
 import ./command { Action }
 import ./face { Both, Face }
 import ./game { Game }
@@ -10,7 +12,7 @@ import ./terrain
 const time_to_return = 1h
 
 pub type Island {
-  pub readonly game: Game,
+  game: Game,
   pub readonly teams: Both<Team> = Both { top: Team(), under: Team() },
   turn_time: Duration,
   deadline: MonotonicTime? = none,

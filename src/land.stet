@@ -67,6 +67,8 @@ fn Land.can_step(self, from: Cell, to: Cell) -> Bool {
 
 // Finds a walk to water of at most `steps` steps. It lists the columns, with both ends.
 fn Land.walk_within(self, from: Cell, steps: Int) -> List<Cell>? {
+  require steps <= max_steps
+
   claim terminates
   claim if result is some(walk) { is_walk(self, from, steps, walk) }
   claim if result is none {

@@ -6,8 +6,14 @@ import cli
 import net
 import tasks
 import server/listener
+import ./game { Game }
+import ./island { Island }
 import ./state { Shared }
 import ./talk
+
+// The towns are only looked at in the methods that secrecy.stet covers.
+claim never uses Game.view except [Island.admit, Island.act, Island.time_out]
+claim never uses Game.refusal except [Island.act]
 
 data Options is cli.Cli {
   listen: net.Address,       // where players connect

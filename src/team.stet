@@ -30,6 +30,10 @@ pub fn Team.admit(edit self, player: Player, offered: Str?, fresh_key: Str) -> T
         == (offered is some(text) and text.bytes == key.bytes and (old @players).size < max_players)
   }
 
+  // A face with no team takes anyone who offers no key.
+  claim if old @key is none and (old @players).size < max_players { succeeds == (offered is none) }
+  claim if old @key is none and succeeds { result == fresh_key }
+
   claim if succeeds { @key == result and @players == old @players + [player] }
   claim if fails { identical(self, old self) }
 

@@ -1,0 +1,199 @@
+// Proves that no message gives away the other team's town, score, waiting order, talk or key.
+//
+// Take two islands that differ only in those. Whatever happens on both, a listener on `face` is
+// sent the same messages, and the islands still differ only in those. Nothing calls this code.
+// There's a function for each public method that edits an Island, so add one for any new method.
+part of island
+
+spec fn look_alike(a: Island, b: Island, face: Face) -> Bool {
+  rival_a = a.teams.on(face.other())
+  rival_b = b.teams.on(face.other())
+  game.differ_only_in_secrets(a.game, b.game, face)
+    and a.teams.on(face) == b.teams.on(face)
+    and rival_a.players == rival_b.players
+    and rival_a.is_founded() == rival_b.is_founded()
+    and a.turn_time == b.turn_time
+    and a.deadline == b.deadline
+    and a.deserted_at == b.deserted_at
+}
+
+// A player on the face that mustn't learn the secrets.
+pub data Listener { face: Face, id: Int }
+
+spec fn Listener.hears(self, message: Message) -> Bool {
+  message.to == :team(@face) or message.to == :player(@id)
+}
+
+spec fn Listener.hears_the_same(self, a: [Message], b: [Message]) -> Bool {
+  a.size == b.size and every i in 0..a.size {
+    if @hears(a[i]) or @hears(b[i]) { a[i] == b[i] }
+  }
+}
+
+pub fn a_timeout_keeps_secrets(
+  edit a: Island,
+  edit b: Island,
+  listener: Listener,
+) -> ProofOnly<Bool> fails nothing {
+  proved require look_alike(a, b, listener.face)
+  proved require not a.game.is_over()
+  proved require game.will_feel_the_same(a.game, b.game, listener.face.other())
+
+  claim result
+
+  proof game.secrets_outlast_a_round(a.game, b.game, listener.face)
+  sent_a = a.time_out()
+  sent_b = b.time_out()
+  prove look_alike(a, b, listener.face)
+  proof game.secrets_are_not_seen(a.game, b.game, listener.face, :pass)
+  proof_only(
+    look_alike(a, b, listener.face)
+      and (a.game.is_over() or listener.hears_the_same(sent_a, sent_b))
+  )
+}
+
+pub fn leaving_keeps_secrets(
+  edit a: Island,
+  edit b: Island,
+  listener: Listener,
+  face: Face,
+  player: Player,
+  now: MonotonicTime,
+) -> ProofOnly<Bool> fails nothing {
+  proved require look_alike(a, b, listener.face)
+
+  claim result
+
+  sent_a = a.remove(face, player, now)
+  sent_b = b.remove(face, player, now)
+  proof_only(look_alike(a, b, listener.face) and listener.hears_the_same(sent_a, sent_b))
+}
+
+// An order is accepted on each island. If it's the rival's, it needn't be the same one.
+pub fn an_order_keeps_secrets(
+  edit a: Island,
+  edit b: Island,
+  listener: Listener,
+  mover: Face,
+  player: Player,
+  in_a: Move,
+  in_b: Move,
+  now: MonotonicTime,
+) -> ProofOnly<Bool> fails nothing {
+  proved require look_alike(a, b, listener.face)
+  proved require a.game.refusal(mover, in_a) is none and b.game.refusal(mover, in_b) is none
+  proved require if mover == listener.face { in_a == in_b } else { player.id != listener.id }
+
+  // If this plays the round, the rival's shove is felt, and so it's no secret.
+  proved require if a.game.has_ordered(mover.other()) {
+    game.is_same_shove(in_a, in_b) and game.will_feel_the_same(a.game, b.game, mover.other())
+  }
+
+  claim result
+
+  spec ordered_a = with_order(a.game, mover, in_a)
+  spec ordered_b = with_order(b.game, mover, in_b)
+  spec plays = a.game.has_ordered(mover.other())
+  prove plays == b.game.has_ordered(mover.other())
+  prove game.differ_only_in_secrets(ordered_a, ordered_b, listener.face)
+  sent_a = a.act(mover, player, :order(in_a), now)
+  sent_b = b.act(mover, player, :order(in_b), now)
+  proof if plays {
+    game.secrets_outlast_a_round(ordered_a, ordered_b, listener.face)
+    prove identical(a.game, ordered_a.after_round())
+    prove identical(b.game, ordered_b.after_round())
+    prove game.differ_only_in_secrets(a.game, b.game, listener.face)
+  }
+
+  prove game.differ_only_in_secrets(a.game, b.game, listener.face)
+  prove a.deadline == b.deadline
+  prove look_alike(a, b, listener.face)
+  proof game.secrets_are_not_seen(a.game, b.game, listener.face, :pass)
+  proof_only(
+    look_alike(a, b, listener.face)
+      and (a.game.is_over() or listener.hears_the_same(sent_a, sent_b))
+  )
+}
+
+// The listener or a teammate does anything else, such as looking, or having an order refused.
+pub fn other_own_actions_keep_secrets(
+  edit a: Island,
+  edit b: Island,
+  listener: Listener,
+  player: Player,
+  action: Action,
+  now: MonotonicTime,
+) -> ProofOnly<Bool> fails nothing {
+  proved require look_alike(a, b, listener.face)
+  proved require if action is :order(move) { a.game.refusal(listener.face, move) is not none }
+
+  claim result
+
+  spec tried = if action is :order(move) | :preview(move) { move } else { Move.pass }
+  proof game.secrets_are_not_seen(a.game, b.game, listener.face, tried)
+  sent_a = a.act(listener.face, player, action, now)
+  sent_b = b.act(listener.face, player, action, now)
+  proof_only(look_alike(a, b, listener.face) and (a.game.is_over() or sent_a == sent_b))
+}
+
+// Whatever else a rival does, such as talking or having an order refused, leaves no trace at all.
+pub fn other_rival_actions_are_silent(
+  edit island: Island,
+  listener: Listener,
+  player: Player,
+  action: Action,
+  now: MonotonicTime,
+) -> ProofOnly<Bool> fails nothing {
+  proved require player.id != listener.id
+  proved require if action is :order(move) {
+    island.game.refusal(listener.face.other(), move) is not none
+  }
+
+  claim result
+
+  sent = island.act(listener.face.other(), player, action, now)
+  proof_only(
+    identical(island, old island) and every message in sent { not listener.hears(message) }
+  )
+}
+
+// A player tries to join. If that's on the rival's face, the keys needn't be the same.
+pub fn joining_keeps_secrets(
+  edit a: Island,
+  edit b: Island,
+  listener: Listener,
+  join: command.Join,
+  player: Player,
+  offered_in_b: Text?,
+  fresh_in_a: Str,
+  fresh_in_b: Str,
+  now: MonotonicTime,
+) -> ProofOnly<Bool> {
+  proved require look_alike(a, b, listener.face)
+  proved require if join.face == listener.face {
+    fresh_in_a == fresh_in_b
+  } else {
+    player.id != listener.id
+  }
+
+  claim if succeeds { result }
+
+  sent_a = a.admit(join, player, fresh_in_a, now)
+  sent_b = b.admit(command.Join { ..join, key: offered_in_b }, player, fresh_in_b, now)
+  prove look_alike(a, b, listener.face)
+  proof game.secrets_are_not_seen(a.game, b.game, listener.face, :pass)
+  prove if join.face == listener.face and not a.game.is_over() { sent_a == sent_b }
+  prove if join.face != listener.face { listener.hears_the_same(sent_a, sent_b) }
+  proof_only(
+    look_alike(a, b, listener.face)
+      and (a.game.is_over() or listener.hears_the_same(sent_a, sent_b))
+  )
+}
+
+// Nor do the secrets change when a round is timed out, or when the island is forgotten.
+pub proof fn timers_keep_secrets(a: Island, b: Island, face: Face, now: MonotonicTime) {
+  require look_alike(a, b, face)
+
+  claim a.is_overdue(now) == b.is_overdue(now)
+  claim a.can_be_forgotten(now) == b.can_be_forgotten(now)
+}
