@@ -34,6 +34,21 @@ pub type Island {
     }
   }
 
+  // A team's key never changes, and `admit` is the only way on to a face.
+  claim every method {
+    every face: Face {
+      every key: [u8] {
+        if (old @teams).on(face).has_key(key) { @teams.on(face).has_key(key) }
+      }
+    }
+  }
+
+  claim every method except [admit] {
+    every face: Face {
+      every player in @teams.on(face).players { (old @teams).on(face).players.has(player) }
+    }
+  }
+
 // A round never waits once both teams have ordered, and a clock runs exactly while it waits for a
 // team that has arrived.
 spec fn is_clock_right(island: Island) -> Bool {
@@ -85,6 +100,17 @@ pub fn Island.admit(
 ) -> List<Message> {
   claim @game == old @game and gives_full_time(old self, self, now)
 
+  // Only the key and size of the team that's asked for decide who gets in, and they join only that.
+  spec team = (old @teams).on(join.face)
+  claim if team.refusal(join.key) is some(refusal) {
+    fails reason and reason == refusal and identical(self, old self)
+  } else {
+    succeeds and @teams.on(join.face).players == team.players + [player]
+  }
+
+  claim if succeeds and not team.is_founded() { @teams.on(join.face).has_key(fresh_key.bytes) }
+  claim @teams.on(join.face.other()) == (old @teams).on(join.face.other())
+
   face = join.face
   is_new_team = not @teams.on(face).is_founded()
   key = @teams.on(face).admit(player, join.key, fresh_key)
@@ -107,6 +133,8 @@ pub fn Island.admit(
 
 pub fn Island.remove(edit self, face: Face, player: Player, now: MonotonicTime) -> List<Message> {
   claim @game == old @game and gives_full_time(old self, self, now)
+  claim @teams.on(face).players
+    == (old @teams).on(face).players.filter(each => each.id != player.id)
 
   @teams.on(face).remove(player.id)
   if Face.all.all(each => @teams.on(each).players.is_empty()) { @deserted_at = now }

@@ -20,6 +20,17 @@ pub fn Team.new() -> Team { Team {} }
 
 pub fn Team.is_founded(self) -> Bool { @key is not none }
 
+pub spec fn Team.has_key(self, key: [u8]) -> Bool { @key is some(own) and own.bytes == key }
+
+// Why a player who offers this key is turned away, if they are.
+pub spec fn Team.refusal(self, offered: Text?) -> JoinRefusal? {
+  match offered {
+    none if @is_founded() => :key_needed
+    some(key) if not @has_key(key.bytes) => :wrong_key
+    else => if @players.size >= 16 { :team_is_full } else { none }
+  }
+}
+
 // Adds a player, and returns the team's key. The first to come founds the team with `fresh_key`.
 pub fn Team.admit(edit self, player: Player, offered: Str?, fresh_key: Str) -> Text
     fails JoinRefusal {
@@ -53,6 +64,7 @@ pub fn Team.admit(edit self, player: Player, offered: Str?, fresh_key: Str) -> T
 
 pub fn Team.remove(edit self, id: Int) {
   claim @key == old @key
+  claim @players == (old @players).filter(player => player.id != id)
 
   @players.retain(player => player.id != id)
 }
