@@ -74,6 +74,13 @@ spec fn gives_full_time(before: Island, after: Island, now: MonotonicTime) -> Bo
 pub type Audience = player(id: Int) | team(Face)
 pub data Message { to: Audience, text: Text }
 
+pub spec fn Island.reaches(self, audience: Audience, id: Int) -> Bool {
+  match audience {
+    :player(addressed) => addressed == id
+    :team(face) => any player in @teams.on(face).players { player.id == id }
+  }
+}
+
 fn to_player(player: Player, text: Str) -> Message { Message { to: :player(player.id), text } }
 
 fn to_team(face: Face, text: Str) -> Message { Message { to: :team(face), text } }

@@ -8,12 +8,16 @@ import tasks
 import server/listener
 import ./game { Game }
 import ./island { Island }
+import ./outbox { Outboxes }
 import ./state { Shared }
 import ./talk
 
 // The towns are only looked at in the methods that secrecy.stet covers.
 claim never uses Game.view except [Island.admit, Island.act, Island.time_out]
 claim never uses Game.refusal except [Island.act]
+
+// Whatever reaches a player's outbox was addressed to them.
+claim never uses Outboxes.add except [state.State.deliver]
 
 data Options is cli.Cli {
   listen: net.Address,       // where players connect

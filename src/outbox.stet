@@ -25,6 +25,10 @@ pub fn Outboxes.close(edit self, player: Int) { @by_player.remove(player) }
 pub fn signal(player: Int) -> tasks.Notify { output_added.derive(player) }
 
 pub fn Outboxes.add(edit self, edit tx: Tx, player: Int, text: Str) {
+  claim every other: Int {
+    other == player or @by_player.get(other) == (old @by_player).get(other)
+  }
+
   edit outbox = @by_player.at_to_edit(player)
   if outbox.is_last { return }
   outbox.is_last = outbox.text.size + text.size > max_size

@@ -33,6 +33,17 @@ pub fn new(turn_time: Duration) -> SharedState<State> {
 
 // Seats a player. An island appears when it's first named.
 pub fn State.join(edit self, edit tx: Tx, join: Join) -> Seat {
+  // The seat is the one that the player's key admitted them to.
+  claim if succeeds {
+    result.island == join.island
+      and result.face == join.face
+      and Island.admit(join: join, player: result.player) returned _
+  }
+
+  claim before State.deliver(_, _, to, sent) {
+    to == join.island and last Island.admit returned sent
+  }
+
   player = Player { id: @next_player_id, name: join.player }
   @next_player_id += 1
   @outboxes.open(player.id)
@@ -57,6 +68,10 @@ fn State.add_island(edit self, name: Str) {
 }
 
 pub fn State.leave(edit self, edit tx: Tx, seat: Seat) {
+  claim before State.deliver(_, _, to, sent) {
+    to == seat.island and last Island.remove returned sent
+  }
+
   if not @outboxes.is_open(seat.player.id) { return }  // An interrupted cleanup runs again.
   @outboxes.close(seat.player.id)
   now = Clock.monotonic()
@@ -66,6 +81,13 @@ pub fn State.leave(edit self, edit tx: Tx, seat: Seat) {
 }
 
 pub fn State.act(edit self, edit tx: Tx, seat: Seat, action: Action) {
+  // A player acts only from their own seat, and only that island's messages go out, to that island.
+  claim before Island.act(here, face, player, _, _) {
+    (old @islands).get(seat.island) == here and face == seat.face and player == seat.player
+  }
+
+  claim before State.deliver(_, _, to, sent) { to == seat.island and last Island.act returned sent }
+
   now = Clock.monotonic()
   messages = @islands.at_to_edit(seat.island).act(seat.face, seat.player, action, now)
   @deliver(edit tx, seat.island, messages)
@@ -92,6 +114,9 @@ fn State.islands_due(self, now: MonotonicTime) -> List<Text> {
 
 // This checks again, since a player may have acted since the island was found.
 fn State.tick(edit self, edit tx: Tx, name: Str, now: MonotonicTime) {
+  claim before Island.time_out(here) { here.is_overdue(now) }
+  claim before State.deliver(_, _, to, sent) { to == name and last Island.time_out returned sent }
+
   edit island = @islands.get_to_edit(name) else return
   if island.can_be_forgotten(now) { return @islands.remove(name) }
   if not island.is_overdue(now) { return }
@@ -100,6 +125,19 @@ fn State.tick(edit self, edit tx: Tx, name: Str, now: MonotonicTime) {
 }
 
 fn State.deliver(edit self, edit tx: Tx, island: Str, messages: [Message]) {
+  proved require @islands.has(island)
+
+  // A player is sent only messages that are addressed to them, or to their team on this island.
+  claim before Outboxes.add(_, _, id, text) {
+    any message in messages {
+      message.text == text
+        and (old @islands).get(island) is some(here)
+        and here.reaches(message.to, id)
+    }
+  }
+
+  claim identical(@islands, old @islands)
+
   for message in messages {
     match message.to {
       :player(id) => @outboxes.add(edit tx, id, message.text)
