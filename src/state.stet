@@ -18,6 +18,25 @@ pub type State {
   pub outboxes: Outboxes = Outboxes(),
   next_player_id: Int = 0,
 }
+  // Nobody loses their seat until they leave, so an island that has a player is never dropped.
+  claim every method except [visit_tables, leave] { keeps_seats(old @islands, @islands, none) }
+
+  // Messages are addressed by id, so `join` never gives the same one twice.
+  claim every method { @next_player_id >= old @next_player_id }
+
+spec fn keeps_seats(before: Table<Text, Island>, after: Table<Text, Island>, leaver: Int?) -> Bool {
+  every name: Text {
+    every face: Face {
+      every id: Int {
+        if id != leaver and is_seated(before, name, face, id) { is_seated(after, name, face, id) }
+      }
+    }
+  }
+}
+
+spec fn is_seated(islands: Table<Text, Island>, name: Text, face: Face, id: Int) -> Bool {
+  islands.get(name) is some(island) and island.reaches(:team(face), id)
+}
 
 // Where a player is. Only `join` makes one.
 pub type Seat { island: Text, face: Face, pub readonly player: Player }
@@ -33,6 +52,8 @@ pub fn new(turn_time: Duration) -> SharedState<State> {
 
 // Seats a player. An island appears when it's first named.
 pub fn State.join(edit self, edit tx: Tx, join: Join) -> Seat {
+  claim if succeeds { old @next_player_id <= result.player.id < @next_player_id }
+
   // The seat is the one that the player's key admitted them to.
   claim if succeeds {
     result.island == join.island
@@ -57,6 +78,8 @@ pub fn State.join(edit self, edit tx: Tx, join: Join) -> Seat {
 
 // If the server is full, the island that has been deserted longest makes way.
 fn State.add_island(edit self, name: Str) {
+  proved require not @islands.has(name)
+
   if @islands.size() >= @max_islands {
     deserted = @islands.keys_where((_, island) => island.deserted_at is not none)
     oldest = deserted.min_by(each => @islands.at(each).deserted_at else panic("it's deserted"))
@@ -68,6 +91,7 @@ fn State.add_island(edit self, name: Str) {
 }
 
 pub fn State.leave(edit self, edit tx: Tx, seat: Seat) {
+  claim keeps_seats(old @islands, @islands, seat.player.id)
   claim before State.deliver(_, _, to, sent) {
     to == seat.island and last Island.remove returned sent
   }
