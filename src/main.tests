@@ -75,7 +75,44 @@ test "a round is played once both teams have ordered" with scenarios {
     expect receive("ann")
       .contains("Round 1 is played. Your team: down d5. The other side is quiet.")
     expect send("cy", "stair b2") == "No. You've already built there.\n"
+    expect send("cy", "try stair b2") == "No. You've already built there.\n"
     expect send("cy", "water") == "House b2 has no way to water.\n"
+  })
+}
+
+test "the first game in README.md plays as it's written" with scenarios {
+  with_server(() => {
+    _ = join("ann", "skye top")
+    _ = join("cy", "skye under")
+    for (above, below) in [("down f3", "house c6"), ("house f4", "down c6")] {
+      _ = send("ann", above)
+      _ = send("cy", below)
+    }
+
+    expect receive("ann") == """
+
+      Round 2 is played. Your team: house f4. A rumble! The other side shoves c6 up.
+
+           a   b   c   d   e   f   g   h
+         +---------------------------------+
+       1 | 5   3   4   2   5   2   3   5   |
+       2 | 7   5   4   5   5   4   4   3   |
+       3 | 6   5   4   5   5   3~  5   4   |
+       4 | 4   5   4   5   3   4H  5   5   |
+       5 | 3   3   4   5   3   4   3   4   |
+       6 | 4   3   5   3   3   4   3   2   |
+       7 | 5   4   4   3   3   4   3   1   |
+       8 | 3   5   6   3   6   4   5   3   |
+         +---------------------------------+
+        ~ pool   H house (h: no water)   S stair   C cistern (c: empty)
+      Round 3 of 20, top face: 1 of 1 house supplied, score 1. Your move.
+
+      """
+    expect send("ann", "try house f3") == "No. That column is under water.\n"
+    expect send("cy", "water").contains("House c6 is flooded.")
+
+    _ = send("cy", "down f3")
+    expect send("ann", "pass").contains("0 of 1 house supplied, score 1.")
   })
 }
 

@@ -45,6 +45,46 @@ test "both towns and the winner are shown at the end, and not before" {
   expect shown.ends_with("The game is over. The {winner} team wins, 20 to 0.\n")
 }
 
+// Each face has a pool beside c4, and each team builds a house there in the given round.
+fn last_line(top_builds: Int, under_builds: Int) -> Text {
+  var game = Game(Rock(ground_with("c3=3 d4=5")))
+  for round in 1..=20 {
+    if round == top_builds { game.order(:top, :build(:house, at("c4"))) }
+    if round == under_builds { game.order(:under, :build(:house, at("c4"))) }
+    game = game.after_round()
+  }
+
+  copy picture(game, :top).lines().last() else ""
+}
+
+test last_line {
+  1, 2 => "The game is over. The top team wins, 20 to 19."
+  2, 1 => "The game is over. The under team wins, 20 to 19."
+  5, 5 => "The game is over. It's a draw, at 16 each."
+}
+
+test "the line under the map has the round, the score and whose move it is" {
+  (order, has_rival_ordered, prompt) = each<(Move?, Bool, Str)>(
+    (none, false, "Your move."),
+    (none, true, "They're waiting for you."),
+    (:pass, false, "Your order: pass."),
+  )
+  view = View {
+    face: :under,
+    land: village(),
+    score: 123,
+    rounds_played: 18,
+    order,
+    last_move: :pass,
+    has_rival_ordered,
+    last_rival_shove: none,
+  }
+
+  expect face_picture(view)
+    == "\n{map(village())}{legend}"
+      + "Round 19 of 20, under face: 1 of 3 houses supplied, score 123. {prompt}\n"
+}
+
 test "equal scores are a draw" {
   var game = Game(Rock(ground_with("")))
   for _ in 0..round_count { game = game.after_round() }

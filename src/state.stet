@@ -54,6 +54,11 @@ pub fn new(turn_time: Duration) -> SharedState<State> {
 pub fn State.join(edit self, edit tx: Tx, join: Join) -> Seat {
   claim if succeeds { old @next_player_id <= result.player.id < @next_player_id }
 
+  // A new team's key can't be guessed.
+  claim before Island.admit(_, _, _, key, _) {
+    last Random.bytes(16) returned drawn and key == codec.hex(drawn)
+  }
+
   // The seat is the one that the player's key admitted them to.
   claim if succeeds {
     result.island == join.island
