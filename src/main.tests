@@ -263,6 +263,27 @@ test "a team that runs out of time passes, and a changed order doesn't restart i
   })
 }
 
+test "a rival's build, pass and timeout are all reported in the same words" with scenarios {
+  with_server(() => {
+    var reports = Set<Text>()
+    for rival_line in ["house a1", "pass", "look"] {
+      _ = join("ann", "skye top")
+      _ = join("cy", "skye under")
+      _ = send("ann", "pass")
+      _ = send("cy", rival_line)
+      wait(181s)
+      report = receive("ann")
+      expect report.contains("The other side is quiet.")
+      _ = reports.add(report)
+
+      for player in ["ann", "cy"] { close(player) }
+      wait(61m)
+    }
+
+    expect reports.size == 1
+  })
+}
+
 test "--turn-time sets how long a team has, in every round" with scenarios {
   seconds = each(5, 300)
   scenarios.run(main, settings: ["--listen", "127.0.0.1:8090", "--turn-time", "{seconds}s"], () => {
@@ -409,5 +430,12 @@ test "a shutdown doesn't wait for an idle player" with scenarios {
     expect since.exit_codes() == [0]
     elapsed_ms = checkpoint().at - since.at
     expect elapsed_ms < 1000
+    expect receive("ann") == "The server is stopping.\n"
+  })
+}
+
+test "the server exits with 1 if its port is taken" with scenarios {
+  with_server(() => {
+    expect scenarios.run_command("--listen 127.0.0.1:8090").exit_code == 1
   })
 }

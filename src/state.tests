@@ -26,6 +26,38 @@ test "a full server gives up its oldest deserted game, and never one with a play
   expect state.islands.keys().sorted() == ["busy", "mull", "skye"]
 }
 
+expect State { turn_time: 3m }.max_islands == 10_000
+
+test "an order that arrives just as a round is found overdue doesn't cost a second round" {
+  var state = State { turn_time: 3m }, tx = Tx.for_test()
+  (prompt, late) = (state.arrive("skye", :top), state.arrive("skye", :under))
+  state.act(edit tx, prompt, :order(:pass))
+  _ = tasks.sleep(3m)
+  now = Clock.monotonic()
+  expect state.islands_due(now) == ["skye"]
+
+  // This plays the round, and starts the clock for the next.
+  for seat in [late, prompt] { state.act(edit tx, seat, :order(:pass)) }
+  _ = state.outboxes.collect(late.player.id)
+  state.tick(edit tx, "skye", now)
+  expect not state.outboxes.has_output(late.player.id)
+}
+
+test "an island can be forgotten between being found overdue and its tick" {
+  var state = State { turn_time: 3m }, tx = Tx.for_test()
+  state.tick(edit tx, "skye", Clock.monotonic())
+  expect state.islands.is_empty()
+}
+
+test "a refused join leaves no island or outbox behind" with Shared = new(3m) {
+  join = Join { island: "skye", face: :top, player: "ann", key: "guess" }
+  expect shared_state.change(Shared, (state, tx) => state.join(edit tx, join)) fails :wrong_key
+  expect shared_state.read(
+    Shared,
+    state => state.islands.is_empty() and not state.outboxes.is_open(0),
+  )
+}
+
 test "leaving twice is harmless" {
   var state = State { turn_time: 3m }, tx = Tx.for_test()
   seat = state.arrive("skye", :top)
