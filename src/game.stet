@@ -231,8 +231,6 @@ pub proof fn faces_look_alike(a: Game, b: Game, face: Face, move: Move) {
 
   claim a.view(face) == View { ..b.view(face.other()), face }
   claim a.refusal(face, move) == b.refusal(face.other(), move)
-
-  prove a.rock.heights(face) == b.rock.heights(face.other())
 }
 
 pub proof fn faces_play_alike(a: Game, b: Game) {

@@ -124,8 +124,6 @@ pub proof fn none_are_supplied_without_water(land: Land) {
   require every cell: Cell { land.town[cell] is not some(:cistern(1..=3)) }
 
   claim land.supplied_count() == 0
-
-  prove every cell: Cell { not is_supplied(land, cell) }
 }
 
 // The rest states the rule of supply for the claims above. Keep it apart from the search's helpers,

@@ -133,6 +133,10 @@ pub fn other_own_actions_keep_secrets(
   proof game.secrets_are_not_seen(a.game, b.game, listener.face, tried)
   sent_a = a.act(listener.face, player, action, now)
   sent_b = b.act(listener.face, player, action, now)
+
+  // None of these changes an island, so only the replies are left to compare.
+  prove identical(a, old a) and identical(b, old b)
+  prove a.game.is_over() or sent_a == sent_b by { cases action }
   proof_only(look_alike(a, b, listener.face) and (a.game.is_over() or sent_a == sent_b))
 }
 
@@ -182,8 +186,6 @@ pub fn joining_keeps_secrets(
   sent_b = b.admit(command.Join { ..join, key: offered_in_b }, player, fresh_in_b, now)
   prove look_alike(a, b, listener.face)
   proof game.secrets_are_not_seen(a.game, b.game, listener.face, :pass)
-  prove if join.face == listener.face and not a.game.is_over() { sent_a == sent_b }
-  prove if join.face != listener.face { listener.hears_the_same(sent_a, sent_b) }
   proof_only(
     look_alike(a, b, listener.face)
       and (a.game.is_over() or listener.hears_the_same(sent_a, sent_b))

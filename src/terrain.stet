@@ -2,7 +2,7 @@
 import fnv
 import random
 import ./face { Face }
-import ./grid { Cell, cell_count, is_edge, touches }
+import ./grid { Cell, cell_count }
 import ./rain
 import ./rock { Heights, Rock, thickness }
 
@@ -29,6 +29,7 @@ pub fn generate(name: Str) -> Rock {
   var top: Heights = [thickness / 2; cell_count]
   proof level_ground_is_dry(top)
   for _ in 0..tries {
+    // A change is kept only if it leaves the top dry.
     invariant holds_no_water(top)
 
     cell = Cell(rng.below(cell_count))
@@ -75,10 +76,7 @@ proof fn level_ground_drains(ground: Heights, surface: Heights, cell: Cell) {
 
   claim surface[cell] == ground[cell]
 
-  if cell >= grid.side {
-    level_ground_drains(ground, surface, cell - grid.side)
-    prove touches(cell, cell - grid.side)
-  }
+  if cell >= grid.side { level_ground_drains(ground, surface, cell - grid.side) }
 }
 
 // Any pool on the turned ground could be turned back, and would stand there too.
@@ -88,14 +86,7 @@ proof fn dry_when_turned(ground: Heights, other: Heights) {
 
   claim rain.surface_after_rain(other) == other
 
-  surface = rain.surface_after_rain(other)
-  prove every a: Cell {
-    every b: Cell { touches(a, b) == touches(opposite(a), opposite(b)) }
-  }
-
-  prove every cell: Cell { is_edge(cell) == is_edge(opposite(cell)) }
-  prove rain.is_still(ground, turned(surface))
-  prove every cell: Cell { turned(surface)[opposite(cell)] == other[cell] }
+  prove rain.is_still(ground, turned(rain.surface_after_rain(other)))
 }
 
 spec fn turned(heights: Heights) -> Heights {
