@@ -18,7 +18,8 @@ owner is likeliest to want changed.
 1. Every column keeps its thickness: a step up on one face is exactly a step down on the other.
 2. Rain stands in every hollow, up to where it would spill, and nowhere else.
 3. A house scores if its people can walk to standing water, and never otherwise.
-4. Until the game ends, nothing that we're told depends on what the other team has built.
+4. Until the game ends, nothing that we're told depends on what the other team has built, or on
+   which order it has waiting.
 5. Nobody gets onto our face without our team's key.
 6. Each team gets one turn a round, and neither face has an advantage.
 

@@ -70,22 +70,46 @@ with `No.` and doesn't use up the turn.
 Games are kept only in memory, and the connection isn't encrypted.
 
 ## What's proved, and what's tested
-Proved, for every position:
+**Proved of the game,** for every position:
 - A column's two heights always add up to 8. A round moves the rock by the two teams' shoves and
   nothing else, and both count the same.
 - No water stands where it could run off, and no hollow could hold more.
 - In each round a team scores one point for each of its dry houses that has a walk to standing water
-  by the rules above, and nothing else. Only its own order builds a house, and a house stays.
-- Rain fills and drains cisterns as the rules say.
-- Both teams start with the same landscape.
-- A team's view of the game, and which of its orders are refused, don't depend on what the other
-  team has built or scored. Until the end, the map is drawn from that view alone.
-- Once a team has a key, it admits only those who give that key.
+  by the rules above, and nothing else.
+- A building appears only where its own team orders it, and stays. A new cistern is empty, and each
+  round fills or drains every cistern once, after the shoves. So with no pool and no stored water, a
+  team scores nothing.
+- An order is accepted exactly if the rules allow it, and the game ends after 20 rounds.
+- Both teams start dry, with the same landscape, no buildings and no score. Teams who swapped faces,
+  each keeping its landscape, would get the same rounds and scores.
 
-Only tested:
-- That each message goes to the right players and gives nothing else away. One test plays two games
-  in which the rival builds differently, and compares every byte that the other team is sent.
-- That stairs and cisterns appear where they're ordered, that an island starts dry, and that teams
-  who swapped faces would get the same game.
-- Reading commands, the drawing of maps, previews, naming the winner, the turn clock, players who
-  act at once, and the keeping and forgetting of islands.
+**Proved of the server:**
+- Until the end, no message from an island to a team depends on the other team's buildings, score,
+  waiting order, talk or key. That covers joining, leaving, orders, refusals, timeouts, `try`,
+  `look`, `water`, `say` and `who`, and no other code looks at a town.
+- A message is queued only for the player that it names, or for the team that it names on its own
+  island.
+- A team's key is 16 random bytes, and doesn't change while its island lasts. A face that has a team
+  admits exactly those who give its key while there's room. A player's seat is on the face that
+  admitted them, and they keep it until they leave.
+- Only an accepted order or a timeout changes a game. A round is played as soon as both teams have
+  ordered. A clock runs exactly while a round waits for a team that has arrived. It starts with the
+  whole turn time, nothing moves it, and the team that's told "Time is up" is the late one.
+
+**Where the proofs stop.** They say what's in a message and who may get it, but not when it's sent or
+that it arrives. A team can see whether its rival has ordered, how long that took, and who is
+connected. The proofs are about calls that return, so they don't rule out a panic, which would undo
+the change that it's in.
+
+**Only tested:**
+- That every message that's due is sent, and goes from its player's queue to that player's socket,
+  and that a connection acts from its own seat. Two tests play games in which the rival builds and
+  scores differently, and compare every byte that the other team is sent.
+- Reading commands, the drawing of maps, reports of shoves, previews, naming the winner, and that
+  `water` shows a shortest walk.
+- That a round is timed out when its clock runs out, and that `--turn-time` sets the clock.
+- Players who act at once, how long a deserted island is kept, the limits on islands, lines, unread
+  messages and silence, `quit`, and starting and stopping the server.
+
+**Checked at run time:** that no round is played after the last, and that only an allowed order is
+previewed.

@@ -23,6 +23,9 @@ pub type Island {
     @teams.top.players.is_empty() and @teams.under.players.is_empty()
   }
 
+  // Only an order or a timeout changes the game.
+  claim every method except [act, order, time_out, play_round] { @game == old @game }
+
   claim every method {
     if is_clock_right(old self) { is_clock_right(self) }
   }

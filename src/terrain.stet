@@ -17,7 +17,7 @@ pub fn opposite(cell: Cell) -> Cell { cell_count - 1 - cell }
 pub fn generate(name: Str) -> Rock {
   // Both teams get the same landscape, turned half way around.
   claim every cell: Cell {
-    result.heights(:top)[cell] == result.heights(:under)[opposite(cell)]
+    result.heights(:top)[cell] == result.heights(:under)[63 - cell]
   }
 
   // Neither face has a pool.
