@@ -26,6 +26,13 @@ test "a full server gives up its oldest deserted game, and never one with a play
   expect state.islands.keys().sorted() == ["busy", "mull", "skye"]
 }
 
+test "islands that are in use don't keep a new one out, or push a deserted game out" {
+  var state = State { turn_time: 3m, max_islands: 3 }
+  state.abandon_game("paused")
+  for number in 0..5 { _ = state.arrive("idle-{number}", :top) }
+  expect state.islands.size() == 6 and state.islands.has("paused")
+}
+
 expect State { turn_time: 3m }.max_islands == 10_000
 
 test "an order that arrives just as a round is found overdue doesn't cost a second round" {
