@@ -90,6 +90,7 @@ fn to_team(face: Face, text: Str) -> Message { Message { to: :team(face), text }
 
 pub fn Island.new(name: Str, turn_time: Duration) -> Island {
   claim is_clock_right(result) and result.turn_time == turn_time
+  claim every face: Face { result.teams.on(face) == Team() }
   claim result.game == Game(terrain.generate(name))
 
   Island { game: Game(terrain.generate(name)), turn_time }

@@ -7,7 +7,7 @@ import ./command { Action, Join }
 import ./face { Face }
 import ./island { Island, Message }
 import ./outbox { Outboxes }
-import ./team { JoinRefusal, Player }
+import ./team { JoinRefusal, Player, Team }
 
 pub shared port Shared = SharedState<State>
 
@@ -20,6 +20,13 @@ pub type State {
 }
   // Nobody loses their seat until they leave, so an island that has a player is never dropped.
   claim every method except [visit_tables, leave] { keeps_seats(old @islands, @islands, none) }
+
+  // No island is dropped for the sake of a player who joins or acts.
+  claim every method except [visit_tables, leave, tick] {
+    every name: Text {
+      if (old @islands).has(name) { @islands.has(name) }
+    }
+  }
 
   // Messages are addressed by id, so `join` never gives the same one twice.
   claim every method { @next_player_id >= old @next_player_id }
@@ -53,6 +60,15 @@ pub fn new(turn_time: Duration) -> SharedState<State> {
 // Seats a player. An island appears when it's first named.
 pub fn State.join(edit self, edit tx: Tx, join: Join) -> Seat {
   claim if succeeds { old @next_player_id <= result.player.id < @next_player_id }
+
+  // Only the team that's asked for can turn a player away, whatever is on the other islands.
+  spec team = if (old @islands).get(join.island) is some(island) {
+    island.teams.on(join.face)
+  } else {
+    Team()
+  }
+
+  claim fails == (team.refusal(join.key) is not none)
 
   // A new team's key can't be guessed.
   claim before Island.admit(_, _, _, key, _) {
