@@ -7,13 +7,13 @@ import ./command { Action, Join }
 import ./face { Face }
 import ./island { Island, Message }
 import ./outbox { Outboxes }
-import ./team { JoinRefusal, Player, Team }
+import ./team { Player, Team }
 
 pub shared port Shared = SharedState<State>
 
 pub type State {
   turn_time: Duration,
-  max_islands: Int = 10_000,
+  max_deserted: Size = 10_000,  // The other islands are limited by the number of connections.
   islands: Table<Text, Island> = Table(),
   pub outboxes: Outboxes = Outboxes(),
   next_player_id: Int = 0,
@@ -22,7 +22,7 @@ pub type State {
   claim every method except [visit_tables, leave] { keeps_seats(old @islands, @islands, none) }
 
   // No island is dropped for the sake of a player who joins or acts.
-  claim every method except [visit_tables, leave, tick] {
+  claim every method except [visit_tables, leave, limit_deserted, tick] {
     every name: Text {
       if (old @islands).has(name) { @islands.has(name) }
     }
@@ -90,25 +90,11 @@ pub fn State.join(edit self, edit tx: Tx, join: Join) -> Seat {
   @next_player_id += 1
   @outboxes.open(player.id)
 
-  if not @islands.has(join.island) { @add_island(join.island) }
+  if not @islands.has(join.island) { @islands.put(join.island, Island(join.island, @turn_time)) }
   fresh_key = codec.hex(Random.bytes(16))
   messages = @islands.at_to_edit(join.island).admit(join, player, fresh_key, Clock.monotonic())
   @deliver(edit tx, join.island, messages)
   Seat { island: join.island, face: join.face, player }
-}
-
-// If the server is full, the island that has been deserted longest makes way.
-fn State.add_island(edit self, name: Str) {
-  proved require not @islands.has(name)
-
-  if @islands.size() >= @max_islands {
-    deserted = @islands.keys_where((_, island) => island.deserted_at is not none)
-    oldest = deserted.min_by(each => @islands.at(each).deserted_at else panic("it's deserted"))
-      else fail JoinRefusal.no_room
-    @islands.remove(oldest)
-  }
-
-  @islands.put(name, Island(name, @turn_time))
 }
 
 pub fn State.leave(edit self, edit tx: Tx, seat: Seat) {
@@ -122,7 +108,23 @@ pub fn State.leave(edit self, edit tx: Tx, seat: Seat) {
   now = Clock.monotonic()
   messages = @islands.at_to_edit(seat.island).remove(seat.face, seat.player, now)
   @deliver(edit tx, seat.island, messages)
-  if @islands.at(seat.island).can_be_forgotten(now) { @islands.remove(seat.island) }
+  island = @islands.at(seat.island)
+  if island.can_be_forgotten(now) {
+    @islands.remove(seat.island)
+  } else if island.deserted_at is not none {
+    @limit_deserted()
+  }
+}
+
+// If there's one deserted game too many, the one that has been deserted longest makes way.
+fn State.limit_deserted(edit self) {
+  if @islands.size() <= @max_deserted { return }  // This saves looking at every island.
+  deserted = @islands.keys_where((_, island) => island.deserted_at is not none)
+  if deserted.size <= @max_deserted { return }
+
+  oldest = deserted.min_by(each => @islands.at(each).deserted_at else panic("it's deserted"))
+    else panic("there are too many")
+  @islands.remove(oldest)
 }
 
 pub fn State.act(edit self, edit tx: Tx, seat: Seat, action: Action) {

@@ -13,27 +13,27 @@ fn State.abandon_game(edit self, island: Str) {
 }
 
 test "a full server gives up its oldest deserted game, and never one with a player" {
-  var state = State { turn_time: 3m, max_islands: 3 }
+  var state = State { turn_time: 3m, max_deserted: 2 }
   _ = state.arrive("busy", :top)
   state.abandon_game("older")
   state.abandon_game("newer")
+  expect state.islands.keys().sorted() == ["busy", "newer", "older"]
 
-  _ = state.arrive("skye", :top)
+  state.abandon_game("skye")
   expect state.islands.keys().sorted() == ["busy", "newer", "skye"]
-  _ = state.arrive("mull", :top)
-  expect state.arrive("iona", :top) fails :no_room
+  state.abandon_game("mull")
   _ = state.arrive("busy", :under)
   expect state.islands.keys().sorted() == ["busy", "mull", "skye"]
 }
 
 test "islands that are in use don't keep a new one out, or push a deserted game out" {
-  var state = State { turn_time: 3m, max_islands: 3 }
+  var state = State { turn_time: 3m, max_deserted: 3 }
   state.abandon_game("paused")
   for number in 0..5 { _ = state.arrive("idle-{number}", :top) }
   expect state.islands.size() == 6 and state.islands.has("paused")
 }
 
-expect State { turn_time: 3m }.max_islands == 10_000
+expect State { turn_time: 3m }.max_deserted == 10_000
 
 test "an order that arrives just as a round is found overdue doesn't cost a second round" {
   var state = State { turn_time: 3m }, tx = Tx.for_test()

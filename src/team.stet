@@ -13,7 +13,6 @@ pub table JoinRefusal | reason: Str {
   key_needed          | "That face has a team. Ask one of them for its key, and add it after your name."
   wrong_key           | "That isn't the key of a team on that face."
   team_is_full        | "That team is full."
-  no_room             | "The server has no room for another island."
 }
 
 pub fn Team.new() -> Team { Team {} }
