@@ -1,10 +1,11 @@
 // Plays whole games against the built server over real sockets: a hundred at once, and one with
-// two full teams who send the longest lines.
+// two full teams who send the longest lines. Then it fills the server with deserted games.
 //
 // This runs in an empty folder, with the program's path in PROGRAM and a free port in PORT.
 import exec
 import net
 import settings
+import sockets { Sockets }
 import tasks
 import unix
 
@@ -55,6 +56,49 @@ fn play(port: net.Port, island: Str, team_size: Int, orders: [Str]) -> Text {
   verdict
 }
 
+// Connects from another address than the other clients do.
+fn connect_from_elsewhere(port: net.Port) -> Client {
+  :ok(socket) = Sockets.open(:ipv4) else panic("there's no socket")
+  if Sockets.bind(socket, "127.0.0.2", 0) is not :done { panic("127.0.0.2 isn't available") }
+  if Sockets.connect(socket, "127.0.0.1", port) is not :connected { panic("couldn't connect") }
+  Client { socket }
+}
+
+// Plays one round on a new island and leaves it. Returns the top team's key.
+fn abandon_game(port: net.Port, island: Str, take top: Client) -> Text {
+  var clients = [top, Client { socket: net.connect("127.0.0.1", port) }]
+  clients[0].send("join {island} top ann\npass")
+  key = clients[0].expect_line("Teammates join with: join {island} top NAME ")
+  clients[1].send("join {island} under cy\npass")
+  for edit client in clients {
+    _ = client.expect_line("Round 1 is played.")
+    client.send("quit")
+    while client.socket.next() is not none {}
+  }
+
+  key
+}
+
+// Whether the key still leads to the top face of a game that's under way.
+fn can_return(port: net.Port, island: Str, key: Str) -> Bool {
+  var client = Client { socket: net.connect("127.0.0.1", port) }
+  client.send("join {island} top ann {key}")
+  _ = client.expect_line("To play:")
+  client.expect_line("") == "ann joins the top team."
+}
+
+// One address deserts as many games as the server keeps. Its first makes way, and not an older one.
+fn flood(port: net.Port) {
+  key = abandon_game(port, "paused", connect_from_elsewhere(port))
+  keys = tasks.map_index(10_000, max_tasks: 1, number => {
+    abandon_game(port, "flood-{number}", Client { socket: net.connect("127.0.0.1", port) })
+  })
+
+  if not can_return(port, "paused", key) { panic("a flood erased someone else's game") }
+  if can_return(port, "flood-0", keys[0]) { panic("more than 10,000 deserted games were kept") }
+  if not can_return(port, "flood-1", keys[1]) { panic("too few deserted games were kept") }
+}
+
 fn main() {
   program = Env.get("PROGRAM") else panic("PROGRAM isn't set")
   port = settings.port("PORT") else panic("PORT isn't set")
@@ -70,6 +114,8 @@ fn main() {
   // An island starts dry, so with no shoves nobody scores.
   verdicts = tasks.map_index(100, number => play(port, "island-{number}", 1, ["house d4"]))
   if verdicts.any(each => each != "It's a draw, at 0 each.") { panic("a dry house scored") }
+
+  flood(port)
 
   // On Windows, :term is a kill.
   stopped = exec.stop(server, :term, 10s)
