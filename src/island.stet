@@ -11,8 +11,12 @@ import ./terrain
 
 const time_to_return = 1h
 
+// The address that a player connects from, as the listener tells them apart.
+pub type Source = u64
+
 pub type Island {
   game: Game,
+  pub readonly started_by: Source,
   pub readonly teams: Both<Team> = Both { top: Team(), under: Team() },
   turn_time: Duration,
   deadline: MonotonicTime? = none,
@@ -88,12 +92,12 @@ fn to_player(player: Player, text: Str) -> Message { Message { to: :player(playe
 
 fn to_team(face: Face, text: Str) -> Message { Message { to: :team(face), text } }
 
-pub fn Island.new(name: Str, turn_time: Duration) -> Island {
+pub fn Island.new(name: Str, started_by: Source, turn_time: Duration) -> Island {
   claim is_clock_right(result) and result.turn_time == turn_time
   claim every face: Face { result.teams.on(face) == Team() }
   claim result.game == Game(terrain.generate(name))
 
-  Island { game: Game(terrain.generate(name)), turn_time }
+  Island { game: Game(terrain.generate(name)), started_by, turn_time }
 }
 
 // A game that's under way waits for its players to come back. Any other ends with its last player.

@@ -5,7 +5,7 @@ import shared_state { SharedState, Table, Tx, Visitor }
 import tasks
 import ./command { Action, Join }
 import ./face { Face }
-import ./island { Island, Message }
+import ./island { Island, Message, Source }
 import ./outbox { Outboxes }
 import ./team { Player, Team }
 
@@ -58,7 +58,7 @@ pub fn new(turn_time: Duration) -> SharedState<State> {
 }
 
 // Seats a player. An island appears when it's first named.
-pub fn State.join(edit self, edit tx: Tx, join: Join) -> Seat {
+pub fn State.join(edit self, edit tx: Tx, join: Join, source: Source) -> Seat {
   claim if succeeds { old @next_player_id <= result.player.id < @next_player_id }
 
   // Only the team that's asked for can turn a player away, whatever is on the other islands.
@@ -90,7 +90,10 @@ pub fn State.join(edit self, edit tx: Tx, join: Join) -> Seat {
   @next_player_id += 1
   @outboxes.open(player.id)
 
-  if not @islands.has(join.island) { @islands.put(join.island, Island(join.island, @turn_time)) }
+  if not @islands.has(join.island) {
+    @islands.put(join.island, Island(join.island, source, @turn_time))
+  }
+
   fresh_key = codec.hex(Random.bytes(16))
   messages = @islands.at_to_edit(join.island).admit(join, player, fresh_key, Clock.monotonic())
   @deliver(edit tx, join.island, messages)

@@ -1,12 +1,12 @@
-fn State.arrive(edit self, island: Str, face: Face) -> Seat {
+fn State.arrive(edit self, island: Str, face: Face, source: Source = 0) -> Seat {
   var tx = Tx.for_test()
-  @join(edit tx, Join { island, face, player: "ann", key: none })
+  @join(edit tx, Join { island, face, player: "ann", key: none }, source)
 }
 
 // Plays one round on a new island, and leaves it.
-fn State.abandon_game(edit self, island: Str) {
+fn State.abandon_game(edit self, island: Str, source: Source = 0) {
   var tx = Tx.for_test()
-  seats = [@arrive(island, :top), @arrive(island, :under)]
+  seats = [@arrive(island, :top, source), @arrive(island, :under)]
   for seat in seats { @act(edit tx, seat, :order(:pass)) }
   for seat in seats { @leave(edit tx, seat) }
   _ = tasks.sleep(1s)
@@ -24,6 +24,36 @@ test "a full server gives up its oldest deserted game, and never one with a play
   state.abandon_game("mull")
   _ = state.arrive("busy", :under)
   expect state.islands.keys().sorted() == ["busy", "mull", "skye"]
+}
+
+type FewSources = Int where 0 <= it < 4
+
+test "a deserted game makes way only if its address has started more than a fair share" (
+  sources: [FewSources; 10],
+) {
+  room = each(4, 1)
+  var state = State { turn_time: 3m, max_deserted: room }
+  var kept = List<(Text, FewSources)>()  // oldest first
+  for number, source in sources {
+    state.abandon_game("game-{number}", Source(source))
+    kept.push(("game-{number}", source))
+    if kept.size > room {
+      at = kept.find_where(game => not state.islands.has(game.0)) else panic("none made way")
+      loser = kept[at].1
+      expect kept.find_where(game => game.1 == loser) == at
+      expect kept.count(game => game.1 == loser) * Set.of(kept.map(game => game.1)).size > room
+      _ = kept.remove(at)
+    }
+
+    expect state.islands.keys().sorted() == kept.map(game => copy game.0).sorted()
+  }
+}
+
+test "an address that deserts many games loses its own" {
+  var state = State { turn_time: 3m, max_deserted: 4 }
+  state.abandon_game("paused", 1)
+  for number in 0..4 { state.abandon_game("flood-{number}", 0) }
+  expect state.islands.keys().sorted() == ["flood-1", "flood-2", "flood-3", "paused"]
 }
 
 test "islands that are in use don't keep a new one out, or push a deserted game out" {
@@ -58,7 +88,7 @@ test "an island can be forgotten between being found overdue and its tick" {
 
 test "a refused join leaves no island or outbox behind" with Shared = new(3m) {
   join = Join { island: "skye", face: :top, player: "ann", key: "guess" }
-  expect shared_state.change(Shared, (state, tx) => state.join(edit tx, join)) fails :wrong_key
+  expect shared_state.change(Shared, (state, tx) => state.join(edit tx, join, 0)) fails :wrong_key
   expect shared_state.read(
     Shared,
     state => state.islands.is_empty() and not state.outboxes.is_open(0),

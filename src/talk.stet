@@ -35,12 +35,16 @@ pub fn handle_connection(edit connection: listener.Connection) {
 
 // Returns none if the connection should close.
 fn wait_for_join(edit connection: listener.Connection) -> Member? {
+  source = connection.source()
   loop {
     connection.mark_idle()
     line = connection.read_line(max_line_size)
     match understand(edit connection, line) else continue {
       :join(join) => {
-        seat = shared_state.change(Shared, (state, tx) => state.join(edit tx, join)) catch refusal {
+        seat = shared_state.change(
+          Shared,
+          (state, tx) => state.join(edit tx, join, source),
+        ) catch refusal {
           refuse(edit connection, refusal.reason)
           if refusal is :wrong_key { return none }
           continue
