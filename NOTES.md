@@ -35,7 +35,7 @@ owner is likeliest to want changed.
 - When the last player leaves, a game that's under way is kept for an hour. One that's over, or has
   had no round played, is forgotten at once, along with its keys.
 - A team has up to 16 players. Anyone who can connect can start an island.
-- The server keeps up to 10,000 deserted games. Past that, the one that has been deserted longest
-  makes way.
+- The server keeps up to 10,000 deserted games. Past that, the address that started the most of them
+  loses the one that has been deserted longest. Players behind one proxy count as one address.
 - A connection is closed for a wrong key, a line of over 512 bytes, 64 KB of unread messages, or ten
   minutes of silence before it joins. A typo doesn't close it.

@@ -119,15 +119,21 @@ pub fn State.leave(edit self, edit tx: Tx, seat: Seat) {
   }
 }
 
-// If there's one deserted game too many, the one that has been deserted longest makes way.
+// If there's one deserted game too many, the address that started the most of them loses its
+// oldest. So someone who deserts game after game only pushes out their own.
 fn State.limit_deserted(edit self) {
   if @islands.size() <= @max_deserted { return }  // This saves looking at every island.
   deserted = @islands.keys_where((_, island) => island.deserted_at is not none)
   if deserted.size <= @max_deserted { return }
 
-  oldest = deserted.min_by(each => @islands.at(each).deserted_at else panic("it's deserted"))
-    else panic("there are too many")
-  @islands.remove(oldest)
+  var counts = Map<Source, Int>()
+  for name in deserted { counts.increment(@islands.at(name).started_by) }
+  loser = deserted.min_by(name => {
+    island = @islands.at(name)
+    (-counts[island.started_by], island.deserted_at else panic("it's deserted"))
+  }) else panic("there are too many")
+
+  @islands.remove(loser)
 }
 
 pub fn State.act(edit self, edit tx: Tx, seat: Seat, action: Action) {
