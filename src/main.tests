@@ -263,6 +263,19 @@ test "a team that runs out of time passes, and a changed order doesn't restart i
   })
 }
 
+test "an order that comes just after the time is up isn't played in that round" with scenarios {
+  (prompt, late) = each(("top", "under"), ("under", "top"))
+  with_server(() => {
+    _ = join("ann", "skye {prompt}")
+    _ = join("cy", "skye {late}")
+    _ = send("ann", "pass")
+    wait(180s)
+    reply = send("cy", "house a1")
+    wait(1s)
+    expect (reply + receive("cy")).contains("Round 1 is played. Your team: pass.")
+  })
+}
+
 test "a rival's build, pass and timeout are all reported in the same words" with scenarios {
   with_server(() => {
     var reports = Set<Text>()
