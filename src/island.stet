@@ -165,6 +165,11 @@ pub fn Island.act(
 ) -> List<Message> {
   claim gives_full_time(old self, self, now)
 
+  // Once a team's time is up, nothing that it does changes the game.
+  claim if old @deadline is some(deadline) and now >= deadline {
+    (old @game).has_ordered(face) or @game == old @game
+  }
+
   // Only an order that's accepted changes the game. If the rival's is waiting, one round is played.
   claim if action is :order(move) and (old @game).refusal(face, move) is none {
     ordered = with_order(old @game, face, move)
