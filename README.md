@@ -79,7 +79,7 @@ Games are kept only in memory, and the connection isn't encrypted.
 - A building appears only where its own team orders it, and stays. A new cistern is empty, and each
   round fills or drains every cistern once, after the shoves. So with no pool and no stored water, a
   team scores nothing.
-- An order is accepted exactly if the rules allow it, and the game ends after 20 rounds.
+- An order that's in time is accepted exactly if the rules allow it. The game ends after 20 rounds.
 - Both teams start dry, with the same landscape, no buildings and no score. Teams who swapped faces,
   each keeping its landscape, would get the same rounds and scores.
 
@@ -94,7 +94,8 @@ Games are kept only in memory, and the connection isn't encrypted.
   admitted them, and they keep it until they leave.
 - Only an accepted order or a timeout changes a game. A round is played as soon as both teams have
   ordered. A clock runs exactly while a round waits for a team that has arrived. It starts with the
-  whole turn time, nothing moves it, and the team that's told "Time is up" is the late one.
+  whole turn time, and nothing moves it. Once it has run out, the late team's orders change nothing
+  until the round is played, and that's the team that's told "Time is up".
 
 **Where the proofs stop.** They say what's in a message and who may get it, but not when it's sent or
 that it arrives. A team can see whether its rival has ordered, how long that took, and who is

@@ -171,7 +171,7 @@ pub fn Island.act(
   }
 
   // Only an order that's accepted changes the game. If the rival's is waiting, one round is played.
-  claim if action is :order(move) and (old @game).refusal(face, move) is none {
+  claim if action is :order(move) and (old self).accepts(face, move, now) {
     ordered = with_order(old @game, face, move)
     @game == if (old @game).has_ordered(face.other()) { ordered.after_round() } else { ordered }
   } else {
@@ -188,7 +188,13 @@ pub fn Island.act(
   }
 }
 
-// This is for the claim above, which can't call a method that edits.
+// An order has to be allowed, and a team's first in a round has to come before its time is up.
+spec fn Island.accepts(self, face: Face, move: Move, now: MonotonicTime) -> Bool {
+  @game.refusal(face, move) is none
+    and (@game.has_ordered(face) or if @deadline is some(deadline) { now < deadline } else { true })
+}
+
+// This is for act's claim, which can't call a method that edits.
 fn with_order(game: Game, face: Face, move: Move) -> Game {
   var ordered = copy game
   ordered.order(face, move)
@@ -218,6 +224,12 @@ fn Island.order(
   now: MonotonicTime,
 ) -> List<Message> {
   is_change = @game.has_ordered(face)
+
+  // The clocks are only looked at once a second, so the round may not have been timed out yet.
+  if not is_change and @is_overdue(now) {
+    return [to_player(player, screen.refusal("That came too late for this round."))]
+  }
+
   @game.order(face, move) catch refusal {
     return [to_player(player, screen.refusal(refusal.reason))]
   }

@@ -81,7 +81,7 @@ pub fn an_order_keeps_secrets(
   now: MonotonicTime,
 ) -> ProofOnly<Bool> fails nothing {
   proved require look_alike(a, b, listener.face)
-  proved require a.game.refusal(mover, in_a) is none and b.game.refusal(mover, in_b) is none
+  proved require a.accepts(mover, in_a, now) and b.accepts(mover, in_b, now)
   proved require if mover == listener.face { in_a == in_b } else { player.id != listener.id }
 
   // If this plays the round, the rival's shove is felt, and so it's no secret.
@@ -125,7 +125,7 @@ pub fn other_own_actions_keep_secrets(
   now: MonotonicTime,
 ) -> ProofOnly<Bool> fails nothing {
   proved require look_alike(a, b, listener.face)
-  proved require if action is :order(move) { a.game.refusal(listener.face, move) is not none }
+  proved require if action is :order(move) { not a.accepts(listener.face, move, now) }
 
   claim result
 
@@ -149,9 +149,7 @@ pub fn other_rival_actions_are_silent(
   now: MonotonicTime,
 ) -> ProofOnly<Bool> fails nothing {
   proved require player.id != listener.id
-  proved require if action is :order(move) {
-    island.game.refusal(listener.face.other(), move) is not none
-  }
+  proved require if action is :order(move) { not island.accepts(listener.face.other(), move, now) }
 
   claim result
 

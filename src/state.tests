@@ -73,8 +73,19 @@ test "an order that arrives just as a round is found overdue doesn't cost a seco
   now = Clock.monotonic()
   expect state.islands_due(now) == ["skye"]
 
-  // This plays the round, and starts the clock for the next.
-  for seat in [late, prompt] { state.act(edit tx, seat, :order(:pass)) }
+  // It's too late for the late team, but the other can still change its order.
+  for seat in [late, prompt] {
+    _ = state.outboxes.collect(seat.player.id)
+    state.act(edit tx, seat, :order(:pass))
+  }
+
+  expect state.outboxes.collect(late.player.id).text == "No. That came too late for this round.\n"
+  expect state.outboxes.collect(prompt.player.id).text == "ann changes the order to: pass\n"
+  state.tick(edit tx, "skye", now)
+  expect state.outboxes.collect(late.player.id).text.contains("Round 2 of 20")
+
+  // This starts the clock for the next round, which a stale tick leaves alone.
+  state.act(edit tx, prompt, :order(:pass))
   _ = state.outboxes.collect(late.player.id)
   state.tick(edit tx, "skye", now)
   expect not state.outboxes.has_output(late.player.id)
