@@ -72,7 +72,8 @@ Games are kept only in memory, and the connection isn't encrypted.
 ## What's proved, and what's tested
 **Proved of the game,** for every position:
 - A column's two heights always add up to 8. A round moves the rock by the two teams' shoves and
-  nothing else, and both count the same.
+  nothing else, and both count the same. Each team feels the other's shove, on the same column and
+  the other way up, and feels nothing otherwise.
 - No water stands where it could run off, and no hollow could hold more.
 - In each round a team scores one point for each of its dry houses that has a walk to standing water
   by the rules above, and nothing else.
@@ -106,8 +107,8 @@ the change that it's in.
 - That every message that's due is sent, and goes from its player's queue to that player's socket,
   and that a connection acts from its own seat. Two tests play games in which the rival builds and
   scores differently, and compare every byte that the other team is sent.
-- Reading commands, the drawing of maps, reports of shoves, previews, naming the winner, and that
-  `water` shows a shortest walk.
+- Reading commands, the drawing of maps, the words that report a shove, previews, the ending, and
+  that `water` shows a shortest walk.
 - That a round is timed out when its clock runs out, and that `--turn-time` sets the clock.
 - Players who act at once, how long a deserted island is kept, the limits on islands, lines, unread
   messages and silence, `quit`, and starting and stopping the server.

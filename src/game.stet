@@ -132,6 +132,16 @@ pub fn Game.after_round(self) -> Game {
     }
   }
 
+  // Each team feels the other's shove on its own column and the other way up, and nothing else.
+  claim every face: Face {
+    felt = result.view(face).last_rival_shove
+    if @sides.on(face.other()).order is some(:shove(given)) {
+      felt is some(shove) and shove.cell == given.cell and shove.direction != given.direction
+    } else {
+      felt is none
+    }
+  }
+
   // Each team gains a point for each house that's supplied on the face that it's then shown.
   claim every face: Face {
     result.view(face).score == @view(face).score + result.view(face).land.supplied_count()

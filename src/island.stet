@@ -102,6 +102,11 @@ pub fn Island.new(name: Str, started_by: Source, turn_time: Duration) -> Island 
 
 // A game that's under way waits for its players to come back. Any other ends with its last player.
 pub fn Island.can_be_forgotten(self, now: MonotonicTime) -> Bool {
+  // Players who are cut off in any round but the first have a whole hour to come back.
+  claim if result and 0 < @game.rounds_played < 20 {
+    @deserted_at is some(left) and now - left >= 1h
+  }
+
   since = @deserted_at else return false
   @game.rounds_played == 0 or @game.is_over() or now - since >= time_to_return
 }

@@ -1,6 +1,6 @@
 import ./command
 import ./helpers { at, ground_with, town_with }
-import ./rock { Rock }
+import ./rock { Direction, Rock }
 
 fn village() -> Land {
   Land(ground_with("b2=3 c2=2 e2=6 h8=8"), town_with("b2=H d2=S e2=H a7=H b3=3 g7=0"))
@@ -43,6 +43,32 @@ test "both towns and the winner are shown at the end, and not before" {
   shown = picture(game, each(Face.all))
   expect shown.contains("4H")
   expect shown.ends_with("The game is over. The {winner} team wins, 20 to 0.\n")
+}
+
+test "at the end, each town is shown under its own name" {
+  var game = Game(Rock(ground_with("c3=3")))
+  game.order(:top, :build(:house, at("c4")))
+  game.order(:under, :build(:stair, at("h8")))
+  for _ in 0..round_count { game = game.after_round() }
+
+  top = map(Land(ground_with("c3=3"), town_with("c4=H")))
+  under = map(Land(ground_with("c3=5"), town_with("h8=S")))
+  expect picture(game, each(Face.all))
+    == "\nThe top town, with 1 of 1 house supplied:\n{top}"
+      + "\nThe under town, with 0 of 0 houses supplied:\n{under}"
+      + "{legend}The game is over. The top team wins, 20 to 0.\n"
+}
+
+test "every shove is reported to the other team as its own map moves" {
+  face = each(Face.all)
+  (given, felt) = each((Direction.up, "down"), (Direction.down, "up"))
+  for cell in 0..cell_count {
+    var game = Game(Rock(ground_with("")))
+    game.order(face, :shove(Shove { cell, direction: given }))
+    expect round_news(game.after_round().view(face.other()))
+      == "\nRound 1 is played. Your team: pass. "
+        + "A rumble! The other side shoves {grid.name(cell)} {felt}.\n"
+  }
 }
 
 // Each face has a pool beside c4, and each team builds a house there in the given round.
