@@ -13,6 +13,18 @@ owner is likeliest to want changed.
 - **What does a cistern do?** It stores water from a pool beside it. If it made water by itself, a
   team would never have to shove, and the other would have nothing to infer from.
 - **Does a game have to survive a restart of the server?** Taken as no. Nothing is saved.
+- **Should the rival need a key too?** Taken as no, so whoever first names an empty face gets it. A
+  stranger who joins and quits keeps it, and the teams have to start again on another island. The
+  first player could be given both keys instead.
+- **Should a result wait for a player who was cut off?** Taken as no. If you're cut off in the last
+  round and your rival finishes and leaves, you never see their town or who won. It could be kept
+  for an hour, but then the island's name wouldn't be free for a rematch.
+- **Should an order name its round?** Taken as no. One that arrives just after a round is played,
+  from a slower teammate or after a timeout, is the team's order for the next round. The rival can
+  have it played before the team has read the new map.
+- **Does timing have to be secret?** Taken as no. A round that takes the whole turn time shows that
+  the rival built nothing, and each of its houses delays a round's news by about a microsecond.
+  Playing every round on a fixed beat would hide both, but make everyone wait.
 
 ## Rules that must always hold
 1. Every column keeps its thickness: a step up on one face is exactly a step down on the other.
@@ -29,7 +41,9 @@ owner is likeliest to want changed.
 - An island's landscape comes from its name, so the same name gives the same start.
 - If both teams shove one column, the shoves cancel or add up, and it stops at height 0 or 8.
 - A building goes up even if the same round floods its column. It can't be removed.
-- To the other team, a build, a pass and running out of time all look the same.
+- To the other team, a build, a pass and running out of time are reported in the same words.
+- A round is played up to a second after its time runs out. Meanwhile the late team's orders are
+  refused.
 - A team can order before it has a rival. No clock runs until the rival arrives.
 - `who` names the players on both faces.
 - When the last player leaves, a game that's under way is kept for an hour. One that's over, or has
@@ -37,5 +51,5 @@ owner is likeliest to want changed.
 - A team has up to 16 players. Anyone who can connect can start an island.
 - The server keeps up to 10,000 deserted games. Past that, the address that started the most of them
   loses the one that has been deserted longest. Players behind one proxy count as one address.
-- A connection is closed for a wrong key, a line of over 512 bytes, 64 KB of unread messages, or ten
-  minutes of silence before it joins. A typo doesn't close it.
+- A connection is closed for a wrong key, a line of over 512 bytes, 64 KB of unread messages beyond
+  what the network holds, or ten minutes of silence before it joins. A typo doesn't close it.

@@ -54,7 +54,7 @@ Cy saw f3 rise. If he guesses why, `down f3` fills in her pool.
 ## Commands
 | Type | To |
 |-|-|
-| `join ISLAND top\|under NAME [KEY]` | Join a face. Its first player is given a key, which teammates need, and which gets you back in if you're cut off |
+| `join ISLAND top\|under NAME [KEY]` | Join a face. Its first player is given a key, which teammates need, and which gets you back into a game that's under way if you're cut off |
 | `up c4`, `down c4` | Order a shove of one step |
 | `house c4`, `stair c4`, `cistern c4` | Order a building, on a dry and empty column |
 | `pass` | Order nothing |
@@ -92,11 +92,12 @@ Games are kept only in memory, and the connection isn't encrypted.
   island.
 - A team's key is 16 random bytes, and doesn't change while its island lasts. A face that has a team
   admits exactly those who give its key while there's room. A player's seat is on the face that
-  admitted them, and they keep it until they leave.
-- Only an accepted order or a timeout changes a game. A round is played as soon as both teams have
-  ordered. A clock runs exactly while a round waits for a team that has arrived. It starts with the
-  whole turn time, and nothing moves it. Once it has run out, the late team's orders change nothing
-  until the round is played, and that's the team that's told "Time is up".
+  admitted them, and they keep it until they leave. Nothing on other islands gets a join refused.
+- While an island lasts, only an accepted order or a timeout changes its game.
+- A round is played as soon as both teams have ordered. A clock runs exactly while a round waits for
+  a team that has arrived. It starts with the whole turn time, and nothing moves it. Once it has run
+  out, the late team's orders change nothing until the round is played, and that's the team that's
+  told "Time is up".
 
 **Where the proofs stop.** They say what's in a message and who may get it, but not when it's sent or
 that it arrives. A team can see whether its rival has ordered, how long that took, and who is
@@ -110,8 +111,9 @@ the change that it's in.
 - Reading commands, the drawing of maps, the words that report a shove, previews, the ending, and
   that `water` shows a shortest walk.
 - That a round is timed out when its clock runs out, and that `--turn-time` sets the clock.
-- Players who act at once, how long a deserted island is kept, the limits on islands, lines, unread
-  messages and silence, `quit`, and starting and stopping the server.
+- How long a deserted game is kept, and which one makes way when there are too many.
+- Players who act at once, the limits on lines, unread messages and silence, `quit`, and starting
+  and stopping the server.
 
 **Checked at run time:** that no round is played after the last, and that only an allowed order is
 previewed.
