@@ -109,6 +109,13 @@ pub fn an_order_keeps_secrets(
   prove a.deadline == b.deadline
   prove look_alike(a, b, listener.face)
   proof game.secrets_are_not_seen(a.game, b.game, listener.face, :pass)
+
+  // The messages differ by whether the round is played, and by whose order it is.
+  prove a.game.is_over() or listener.hears_the_same(sent_a, sent_b) by {
+    cases plays
+    cases mover == listener.face
+  }
+
   proof_only(
     look_alike(a, b, listener.face)
       and (a.game.is_over() or listener.hears_the_same(sent_a, sent_b))
