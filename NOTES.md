@@ -4,15 +4,6 @@
 SPEC.md is a short brief, so README.md's rules of play are decisions. These are the ones that the
 owner is likeliest to want changed.
 
-- **May a team see the other's score before the end?** Taken as no. A score counts houses, and the
-  brief has teams infer the unseen town from its shoves.
-- **Do the teams take turns one after the other?** Taken as no. Each has one turn a round, and both
-  are played together, so that neither has the last word before the rain.
-- **How far will a household walk?** The brief gives no limit. It's three steps here, or one pool
-  would supply a whole face, and a shove would say nothing about where the houses are.
-- **What does a cistern do?** It stores water from a pool beside it. If it made water by itself, a
-  team would never have to shove, and the other would have nothing to infer from.
-- **Does a game have to survive a restart of the server?** Taken as no. Nothing is saved.
 - **Should the rival need a key too?** Taken as no, so whoever first names an empty face gets it. A
   stranger who joins and quits keeps it, and the teams have to start again on another island. The
   first player could be given both keys instead.
@@ -22,9 +13,6 @@ owner is likeliest to want changed.
 - **Should an order name its round?** Taken as no. One that arrives just after a round is played,
   from a slower teammate or after a timeout, is the team's order for the next round. The rival can
   have it played before the team has read the new map.
-- **Does timing have to be secret?** Taken as no. A round that takes the whole turn time shows that
-  the rival built nothing, and each of its houses delays a round's news by about a microsecond.
-  Playing every round on a fixed beat would hide both, but make everyone wait.
 
 ## Rules that must always hold
 1. Every column keeps its thickness: a step up on one face is exactly a step down on the other.
@@ -42,6 +30,7 @@ owner is likeliest to want changed.
 - If both teams shove one column, the shoves cancel or add up, and it stops at height 0 or 8.
 - A building goes up even if the same round floods its column. It can't be removed.
 - To the other team, a build, a pass and running out of time are reported in the same words.
+- Timing isn't secret. A round that takes the whole turn time shows that the rival built nothing.
 - A round is played up to a second after its time runs out. Meanwhile the late team's orders are
   refused.
 - A team can order before it has a rival. No clock runs until the rival arrives.
