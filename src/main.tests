@@ -4,8 +4,14 @@ import tasks
 import server/scenarios { checkpoint, close, send_sigterm, wait, write_bytes }
 import ./help
 
+const no_team = "No. That face has no team. Join without a key to start one.\n"
+
 fn with_server(scenario: fn()) {
   scenarios.run(main, settings: ["--listen", "127.0.0.1:8090"], scenario)
+}
+
+fn with_short_turns(scenario: fn()) {
+  scenarios.run(main, settings: ["--listen", "127.0.0.1:8090", "--turn-time", "2s"], scenario)
 }
 
 // Sends a line on the named connection, which stays open, and returns what arrives within a second.
@@ -56,6 +62,69 @@ test "an island is forgotten if everyone leaves before it's played" with scenari
     key = join("ann", "skye top")
     close("ann")
     expect join("bob", "skye top") != key
+  })
+}
+
+test "a visitor who quits in round 1 frees the face, and the other team's order waits"
+    with scenarios {
+  with_short_turns(() => {
+    ann_key = join("ann", "skye top")
+    _ = send("ann", "down f3")
+    sam_key = join("sam", "skye under")
+    _ = send("sam", "quit")
+    expect receive("ann")
+      == "The under team has arrived.\n"
+        + "The under team has left. Rivals join with: join skye under NAME\n"
+
+    wait(4s)
+    expect receive("ann") == ""
+    welcome = send("cy", "join skye under cy")
+    expect key_in(welcome) is some(key) and key != sam_key
+    expect welcome.ends_with("You have 2s to give yours.\n")
+    expect send("cy", "pass").contains("Round 1 is played.")
+    expect receive("ann").contains(" 3 | 6   5   4   5   5   3~  5   4   |")
+    expect join("bo", "skye top", ann_key) == ann_key
+  })
+}
+
+test "a team that's cut off in round 1 leaves no key, order or clock behind" with scenarios {
+  with_short_turns(() => {
+    _ = join("ann", "skye top")
+    sam_key = join("sam", "skye under")
+    expect send("sam", "down a1") == "sam orders: down a1\n"
+    close("sam")
+    wait(4s)
+    _ = receive("ann")
+    expect send("ann", "look")
+      .ends_with("Round 1 of 20, top face: 0 of 0 houses supplied, score 0. Your move.\n")
+
+    expect send("cy", "join skye under cy {sam_key}") == help.greeting + no_team
+    expect send("cy", "join skye under cy").ends_with("Your move.\n")
+    reply = write_bytes("sam", "join skye under sam {sam_key}\n", 1s)
+    expect reply.bytes().ends_with("No. That isn't the key of a team on that face.\n")
+    expect reply.is_closed()
+
+    _ = send("cy", "pass")
+    news = send("ann", "pass")
+    expect news.contains("The other side is quiet.") and news.contains(" 1 | 5 ")
+  })
+}
+
+test "a team outlasts one of its players in round 1, and all of them after it" with scenarios {
+  with_server(() => {
+    _ = join("ann", "skye top")
+    key = join("di", "skye under", join("cy", "skye under"))
+    _ = receive("ann")
+    _ = send("di", "quit")
+    expect receive("ann") == ""
+
+    for player in ["ann", "cy"] { _ = send(player, "pass") }
+    _ = receive("ann")
+    _ = send("cy", "quit")
+    close("cy")
+    expect receive("ann") == ""
+    expect send("sam", "join skye under sam").contains("No. That face has a team.")
+    expect send("cy", "join skye under cy {key}").contains("Round 2 of 20, under face")
   })
 }
 
