@@ -27,6 +27,11 @@ pub type Island {
     @teams.top.players.is_empty() and @teams.under.players.is_empty()
   }
 
+  // Until a round is played, a face that nobody is on is as if nobody had ever been on it.
+  claim every face: Face {
+    if @game.rounds_played == 0 and @teams.on(face).players.is_empty() { @teams.on(face) == Team() }
+  }
+
   // Only an order or a timeout changes the game.
   claim every method except [act, order, time_out, play_round] { @game == old @game }
 
@@ -155,6 +160,13 @@ pub fn Island.remove(edit self, face: Face, player: Player, now: MonotonicTime) 
   claim @game == old @game and gives_full_time(old self, self, now)
   claim @teams.on(face).players
     == (old @teams).on(face).players.filter(each => each.id != player.id)
+
+  claim @teams.on(face.other()) == (old @teams).on(face.other())
+
+  // A team that's gone before a round is played leaves no order waiting, and no clock running.
+  spec is_team_gone = (old @game).rounds_played == 0
+    and (old @teams).on(face).players.all(each => each.id == player.id)
+  claim if is_team_gone { not @game.has_ordered(face) and @deadline is none }
 
   @teams.on(face).remove(player.id)
   if Face.all.all(each => @teams.on(each).players.is_empty()) { @deserted_at = now }
