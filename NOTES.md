@@ -4,9 +4,6 @@
 SPEC.md is a short brief, so README.md's rules of play are decisions. These are the ones that the
 owner is likeliest to want changed.
 
-- **Should the rival need a key too?** Taken as no, so whoever first names an empty face gets it. A
-  stranger who joins and quits keeps it, and the teams have to start again on another island. The
-  first player could be given both keys instead.
 - **Should a result wait for a player who was cut off?** Taken as no. If you're cut off in the last
   round and your rival finishes and leaves, you never see their town or who won. It could be kept
   for an hour, but then the island's name wouldn't be free for a rematch.
@@ -22,6 +19,8 @@ owner is likeliest to want changed.
    which order it has waiting.
 5. Nobody gets onto our face without our team's key.
 6. Each team gets one turn a round, and neither face has an advantage.
+7. A key only seats a player in the team that it was made for, and a new team inherits nothing from
+   one that left.
 
 ## Other rules that a player would notice
 - Commands and names ignore case. A name is 1 to 20 letters, digits, dashes or underscores, and two
@@ -41,4 +40,5 @@ owner is likeliest to want changed.
 - The server keeps up to 10,000 deserted games. Past that, the address that started the most of them
   loses the one that has been deserted longest. Players behind one proxy count as one address.
 - A connection is closed for a wrong key, a line of over 512 bytes, 64 KB of unread messages beyond
-  what the network holds, or ten minutes of silence before it joins. A typo doesn't close it.
+  what the network holds, or ten minutes of silence before it joins. A typo doesn't close it, and
+  nor does a key for a face that has no team.

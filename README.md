@@ -67,6 +67,10 @@ Any teammate can give or change the order until the round is played. Once one te
 other has three minutes, or it passes. The server's `--turn-time 30s` changes that. A refusal begins
 with `No.` and doesn't use up the turn.
 
+Until round 1 is played, a team lasts only while it has a player on. When its last one leaves, its
+face opens, its key stops working, its order is dropped, any clock stops, and the other team is told.
+After round 1, an empty face stays its team's.
+
 Games are kept only in memory, and the connection isn't encrypted.
 
 ## What's proved, and what's tested
@@ -90,12 +94,15 @@ Games are kept only in memory, and the connection isn't encrypted.
   `look`, `water`, `say` and `who`, and no other code looks at a town.
 - A message is queued only for the player that it names, or for the team that it names on its own
   island.
-- A team's key is 16 random bytes, and doesn't change while its island lasts. A face that has a team
+- A team's key is 16 random bytes, and doesn't change while the team lasts. A face that has a team
   admits exactly those who give its key while there's room. A player's seat is on the face that
   admitted them, and they keep it until they leave. Nothing on other islands gets a join refused.
-- While an island lasts, only an accepted order or a timeout changes its game.
+- A team whose last player leaves in round 1 leaves no key, order or clock behind, and the other team
+  keeps its key and order. Any other team lasts as long as its island. A face with no team admits
+  nobody who gives a key.
+- Apart from that, while an island lasts, only an accepted order or a timeout changes its game.
 - A round is played as soon as both teams have ordered. A clock runs exactly while a round waits for
-  a team that has arrived. It starts with the whole turn time, and nothing moves it. Once it has run
+  a face that has a team. It starts with the whole turn time, and nothing moves it. Once it has run
   out, the late team's orders change nothing until the round is played, and that's the team that's
   told "Time is up".
 

@@ -113,6 +113,16 @@ pub fn Game.order(edit self, face: Face, move: Move) fails Refusal {
   @sides.on(face).order = move
 }
 
+pub fn Game.without_order(self, face: Face) -> Game {
+  claim result.rock == @rock and result.rounds_played == @rounds_played
+  claim result.sides.on(face.other()) == @sides.on(face.other())
+  claim result.sides.on(face) == Side { ..@sides.on(face), order: none }
+
+  var game = copy self
+  game.sides.on(face).order = none
+  game
+}
+
 // Plays both orders, and scores both towns. A team that gave no order passes.
 pub fn Game.after_round(self) -> Game {
   require not @is_over()

@@ -32,25 +32,26 @@ pub type Island {
     if @game.rounds_played == 0 and @teams.on(face).players.is_empty() { @teams.on(face) == Team() }
   }
 
-  // Only an order or a timeout changes the game.
-  claim every method except [act, order, time_out, play_round] { @game == old @game }
+  // Only an order, a timeout or a team's leaving changes the game.
+  claim every method except [act, order, time_out, play_round, remove] { @game == old @game }
 
   claim every method {
     if is_clock_right(old self) { is_clock_right(self) }
   }
 
-  // Nothing buys a team more time, or takes any away.
-  claim every method {
+  // Nothing buys a team more time, or takes any away. `remove` says when it stops a clock.
+  claim every method except [remove] {
     if old @deadline is not none and @game.rounds_played == (old @game).rounds_played {
       @deadline == old @deadline
     }
   }
 
-  // A team's key never changes, and `admit` is the only way on to a face.
+  // A team's key never changes while the team lasts, and `admit` is the only way on to a face.
   claim every method {
     every face: Face {
+      lasts = @game.rounds_played > 0 or not @teams.on(face).players.is_empty()
       every key: [u8] {
-        if (old @teams).on(face).has_key(key) { @teams.on(face).has_key(key) }
+        if lasts and (old @teams).on(face).has_key(key) { @teams.on(face).has_key(key) }
       }
     }
   }
@@ -96,6 +97,8 @@ pub spec fn Island.reaches(self, audience: Audience, id: Int) -> Bool {
 fn to_player(player: Player, text: Str) -> Message { Message { to: :player(player.id), text } }
 
 fn to_team(face: Face, text: Str) -> Message { Message { to: :team(face), text } }
+
+fn invitation(island: Str, face: Face) -> Text { "Rivals join with: join {island} {face} NAME\n" }
 
 pub fn Island.new(name: Str, started_by: Source, turn_time: Duration) -> Island {
   claim is_clock_right(result) and result.turn_time == turn_time
@@ -150,14 +153,20 @@ pub fn Island.admit(
   }
 
   if not @teams.on(face.other()).is_founded() {
-    messages.push(to_player(player, "Rivals join with: join {join.island} {face.other()} NAME\n"))
+    messages.push(to_player(player, invitation(join.island, face.other())))
   }
 
   messages + [to_player(player, screen.picture(@game, face))] + @start_clock(face, now)
 }
 
-pub fn Island.remove(edit self, face: Face, player: Player, now: MonotonicTime) -> List<Message> {
-  claim @game == old @game and gives_full_time(old self, self, now)
+pub fn Island.remove(
+  edit self,
+  name: Str,
+  face: Face,
+  player: Player,
+  now: MonotonicTime,
+) -> List<Message> {
+  claim gives_full_time(old self, self, now)
   claim @teams.on(face).players
     == (old @teams).on(face).players.filter(each => each.id != player.id)
 
@@ -166,11 +175,22 @@ pub fn Island.remove(edit self, face: Face, player: Player, now: MonotonicTime) 
   // A team that's gone before a round is played leaves no order waiting, and no clock running.
   spec is_team_gone = (old @game).rounds_played == 0
     and (old @teams).on(face).players.all(each => each.id == player.id)
-  claim if is_team_gone { not @game.has_ordered(face) and @deadline is none }
+  claim if is_team_gone {
+    @game == (old @game).without_order(face) and not @game.has_ordered(face) and @deadline is none
+  } else {
+    @game == old @game and @deadline == old @deadline
+  }
 
   @teams.on(face).remove(player.id)
   if Face.all.all(each => @teams.on(each).players.is_empty()) { @deserted_at = now }
-  [to_team(face, "{player.name} has left.\n")]
+  if @game.rounds_played > 0 or not @teams.on(face).players.is_empty() {
+    return [to_team(face, "{player.name} has left.\n")]
+  }
+
+  @teams.on(face) = Team()
+  @game = @game.without_order(face)
+  @deadline = none
+  [to_team(face.other(), "The {face} team has left. {invitation(name, face)}")]
 }
 
 pub fn Island.act(

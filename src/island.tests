@@ -35,6 +35,6 @@ test "an island ends up as if a team that left in round 1 had never come" (
     for action in visitor_actions { _ = visited.act(face.other(), visitor, action, now) }
   }
 
-  _ = visited.remove(face.other(), visitor, now)
+  _ = visited.remove("skye", face.other(), visitor, now)
   expect visited == unvisited
 }

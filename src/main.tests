@@ -46,7 +46,7 @@ test "a face that has a team takes only that team's key" with scenarios {
 
     expect send("spy2", "look").ends_with("No. First: join ISLAND top|under NAME\n")
     expect send("cy", "join skye top cy") == "No. You're already on an island.\n"
-    expect send("lost", "join skey top bob {top_key}").contains("No. That isn't the key")
+    expect send("lost", "join skey top bob {top_key}") == help.greeting + no_team
   })
 }
 
@@ -125,6 +125,24 @@ test "a team outlasts one of its players in round 1, and all of them after it" w
     expect receive("ann") == ""
     expect send("sam", "join skye under sam").contains("No. That face has a team.")
     expect send("cy", "join skye under cy {key}").contains("Round 2 of 20, under face")
+  })
+}
+
+test "a key that arrives as its team's last player quits never joins the next team" with scenarios {
+  with_server(() => {
+    _ = join("ann", "skye top")
+    key = join("sam", "skye under")
+    lines = [("sam", "quit"), ("di", "join skye under di {key}"), ("cy", "join skye under cy")]
+    replies = simulate(only: [], () => tasks.map(lines, ((player, line)) => send(player, line)))
+    seated = match (key_in(replies[1]), key_in(replies[2])) {
+      (some(given), none) if given == key => "di"
+      (none, some(given)) if given != key => "cy"
+      (none, none) => "(nobody)"
+      else => panic("two teams were mixed: {replies}")
+    }
+
+    _ = receive("ann")
+    expect send("ann", "who") == "The top team: ann\nThe under team: {seated}\n"
   })
 }
 

@@ -56,6 +56,7 @@ pub fn leaving_keeps_secrets(
   edit a: Island,
   edit b: Island,
   listener: Listener,
+  name: Str,
   face: Face,
   player: Player,
   now: MonotonicTime,
@@ -64,8 +65,8 @@ pub fn leaving_keeps_secrets(
 
   claim result
 
-  sent_a = a.remove(face, player, now)
-  sent_b = b.remove(face, player, now)
+  sent_a = a.remove(name, face, player, now)
+  sent_b = b.remove(name, face, player, now)
   proof_only(look_alike(a, b, listener.face) and listener.hears_the_same(sent_a, sent_b))
 }
 

@@ -109,7 +109,7 @@ pub fn State.leave(edit self, edit tx: Tx, seat: Seat) {
   if not @outboxes.is_open(seat.player.id) { return }  // An interrupted cleanup runs again.
   @outboxes.close(seat.player.id)
   now = Clock.monotonic()
-  messages = @islands.at_to_edit(seat.island).remove(seat.face, seat.player, now)
+  messages = @islands.at_to_edit(seat.island).remove(seat.island, seat.face, seat.player, now)
   @deliver(edit tx, seat.island, messages)
   island = @islands.at(seat.island)
   if island.can_be_forgotten(now) {

@@ -99,7 +99,7 @@ test "an island can be forgotten between being found overdue and its tick" {
 
 test "a refused join leaves no island or outbox behind" with Shared = new(3m) {
   join = Join { island: "skye", face: :top, player: "ann", key: "guess" }
-  expect shared_state.change(Shared, (state, tx) => state.join(edit tx, join, 0)) fails :wrong_key
+  expect shared_state.change(Shared, (state, tx) => state.join(edit tx, join, 0)) fails :no_team
   expect shared_state.read(
     Shared,
     state => state.islands.is_empty() and not state.outboxes.is_open(0),

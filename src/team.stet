@@ -5,12 +5,13 @@ pub const max_players = 16
 
 pub data Player { id: Int, name: Text }
 
-// The key stays when the players leave, so that they can come back.
+// Once a round has been played, the key stays when the players leave, so that they can come back.
 pub type Team { key: Text? = none, pub readonly players: List<Player> = [] }
   claim @players.size <= max_players
 
 pub table JoinRefusal | reason: Str {
   key_needed          | "That face has a team. Ask one of them for its key, and add it after your name."
+  no_team             | "That face has no team. Join without a key to start one."
   wrong_key           | "That isn't the key of a team on that face."
   team_is_full        | "That team is full."
 }
@@ -25,6 +26,7 @@ pub spec fn Team.has_key(self, key: [u8]) -> Bool { @key is some(own) and own.by
 pub spec fn Team.refusal(self, offered: Text?) -> JoinRefusal? {
   match offered {
     none if @is_founded() => :key_needed
+    some(_) if not @is_founded() => :no_team
     some(key) if not @has_key(key.bytes) => :wrong_key
     else => if @players.size >= 16 { :team_is_full } else { none }
   }
@@ -51,7 +53,7 @@ pub fn Team.admit(edit self, player: Player, offered: Str?, fresh_key: Str) -> T
     text = offered else fail JoinRefusal.key_needed
     if not sha256.constant_time_eq(text, key) { fail JoinRefusal.wrong_key }
   } else if offered is not none {
-    fail JoinRefusal.wrong_key  // They meant to join friends, and not to start a team alone.
+    fail JoinRefusal.no_team  // They meant to join friends, and not to start a team alone.
   }
 
   if @players.size == max_players { fail JoinRefusal.team_is_full }
