@@ -39,6 +39,7 @@ owner is likeliest to want changed.
 - A team has up to 16 players. Anyone who can connect can start an island.
 - The server keeps up to 10,000 deserted games. Past that, the address that started the most of them
   loses the one that has been deserted longest. Players behind one proxy count as one address.
+- A game counts as started by the address that founded the older of the two teams that play it.
 - A connection is closed for a wrong key, a line of over 512 bytes, 64 KB of unread messages beyond
   what the network holds, or ten minutes of silence before it joins. A typo doesn't close it, and
   nor does a key for a face that has no team.

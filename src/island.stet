@@ -6,13 +6,10 @@ import ./face { Both, Face }
 import ./game { Game }
 import ./move { Move }
 import ./screen
-import ./team { Player, Team }
+import ./team { Player, Source, Team }
 import ./terrain
 
 const time_to_return = 1h
-
-// The address that a player connects from, as the listener tells them apart.
-pub type Source = u64
 
 pub type Island {
   game: Game,
@@ -190,6 +187,7 @@ pub fn Island.remove(
   @teams.on(face) = Team()
   @game = @game.without_order(face)
   @deadline = none
+  if @teams.on(face.other()).founded_by is some(source) { @started_by = source }
   [to_team(face.other(), "The {face} team has left. {invitation(name, face)}")]
 }
 

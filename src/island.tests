@@ -1,5 +1,5 @@
-const ann: Player = Player { id: 1, name: "ann" }
-const visitor: Player = Player { id: 2, name: "sam" }
+const ann: Player = Player { id: 1, name: "ann", source: 1 }
+const visitor: Player = Player { id: 2, name: "sam", source: 2 }
 
 fn Island.found_team(edit self, face: Face, player: Player) {
   join = command.Join { island: "skye", face, player: player.name, key: none }
@@ -7,7 +7,7 @@ fn Island.found_team(edit self, face: Face, player: Player) {
 }
 
 fn island_of(face: Face, player: Player) -> Island {
-  var island = Island("skye", 0, 3m)
+  var island = Island("skye", player.source, 3m)
   island.found_team(face, player)
   island
 }

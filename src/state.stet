@@ -5,9 +5,9 @@ import shared_state { SharedState, Table, Tx, Visitor }
 import tasks
 import ./command { Action, Join }
 import ./face { Face }
-import ./island { Island, Message, Source }
+import ./island { Island, Message }
 import ./outbox { Outboxes }
-import ./team { Player, Team }
+import ./team { Player, Source, Team }
 
 pub shared port Shared = SharedState<State>
 
@@ -86,7 +86,7 @@ pub fn State.join(edit self, edit tx: Tx, join: Join, source: Source) -> Seat {
     to == join.island and last Island.admit returned sent
   }
 
-  player = Player { id: @next_player_id, name: join.player }
+  player = Player { id: @next_player_id, name: join.player, source }
   @next_player_id += 1
   @outboxes.open(player.id)
 

@@ -56,6 +56,20 @@ test "an address that deserts many games loses its own" {
   expect state.islands.keys().sorted() == ["flood-1", "flood-2", "flood-3", "paused"]
 }
 
+test "a game doesn't count against an address whose team left it in round 1" {
+  var state = State { turn_time: 3m, max_deserted: 2 }, tx = Tx.for_test()
+  visitor = state.arrive("skye", :top, 9)
+  under = state.arrive("skye", :under, 1)
+  state.leave(edit tx, visitor)
+  seats = [state.arrive("skye", :top, 2), under]
+  for seat in seats { state.act(edit tx, seat, :order(:pass)) }
+  for seat in seats { state.leave(edit tx, seat) }
+
+  _ = tasks.sleep(1s)
+  for number in 0..3 { state.abandon_game("flood-{number}", 9) }
+  expect state.islands.keys().sorted() == ["flood-2", "skye"]
+}
+
 test "islands that are in use don't keep a new one out, or push a deserted game out" {
   var state = State { turn_time: 3m, max_deserted: 3 }
   state.abandon_game("paused")

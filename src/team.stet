@@ -3,10 +3,17 @@ import sha256
 
 pub const max_players = 16
 
-pub data Player { id: Int, name: Text }
+// The address that a player connects from, as the listener tells them apart.
+pub type Source = u64
+
+pub data Player { id: Int, name: Text, source: Source }
 
 // Once a round has been played, the key stays when the players leave, so that they can come back.
-pub type Team { key: Text? = none, pub readonly players: List<Player> = [] }
+pub type Team {
+  key: Text? = none,
+  pub readonly founded_by: Source? = none,
+  pub readonly players: List<Player> = [],
+}
   claim @players.size <= max_players
 
 pub table JoinRefusal | reason: Str {
@@ -57,6 +64,7 @@ pub fn Team.admit(edit self, player: Player, offered: Str?, fresh_key: Str) -> T
   }
 
   if @players.size == max_players { fail JoinRefusal.team_is_full }
+  if @key is none { @founded_by = player.source }
   key = copy @key else fresh_key
   @key = key
   @players.push(player)
@@ -72,12 +80,12 @@ pub fn Team.remove(edit self, id: Int) {
 
 test "a full team refuses even its own key, until someone leaves" {
   var team = Team {}
-  key = team.admit(Player { id: 0, name: "ann" }, none, "first")
+  key = team.admit(Player { id: 0, name: "ann", source: 0 }, none, "first")
   for id in 1..max_players {
-    expect team.admit(Player { id, name: "bob" }, key, "later") == "first"
+    expect team.admit(Player { id, name: "bob", source: 0 }, key, "later") == "first"
   }
 
-  late = Player { id: 99, name: "cy" }
+  late = Player { id: 99, name: "cy", source: 0 }
   expect team.admit(late, key, "later") fails :team_is_full
   team.remove(3)
   expect team.admit(late, key, "later") == "first"
