@@ -463,6 +463,109 @@ test "both teams see both towns at the end, and the name is free once they leave
   })
 }
 
+// Plays 19 rounds, after which ann orders for the last and is cut off. Returns her key and cy's.
+fn cut_off_in_last_round() -> (Text, Text) {
+  keys = (join("ann", "skye top"), join("cy", "skye under"))
+  for round in 0..19 {
+    _ = send("ann", ["down f3", "house f4"].get(round) else "pass")
+    _ = send("cy", "pass")
+  }
+
+  _ = send("ann", "pass")
+  close("ann")
+  keys
+}
+
+// Cy plays that last round and quits. Returns what the game's keys should get from then on.
+fn finish_and_quit() -> Text {
+  _ = send("cy", "pass")
+  ending = send("cy", "look")
+  expect ending.contains("The top town") and ending.contains("The under town")
+  expect ending.ends_with("The game is over. The top team wins, 19 to 0.\n")
+  _ = send("cy", "quit")
+  close("cy")
+  "That game has ended.\n{ending}"
+}
+
+test "a finished game's keys get its ending for an hour, and no seat" with scenarios {
+  with_server(() => {
+    (ann_key, cy_key) = cut_off_in_last_round()
+    ending = finish_and_quit()
+    expect send("ann", "join skye top ann {ann_key}") == help.greeting + ending
+    expect send("ann", "look") == "No. First: join ISLAND top|under NAME\n"
+    expect send("ann", "join skye under cy {cy_key}") == ending
+    expect send("ann", "join skye under ann {ann_key}") == no_team
+    expect send("ann", "join mull top ann {ann_key}") == no_team
+    expect send("ann", "join mull top ann").contains("Round 1 of 20")
+
+    wait(59m)
+    expect send("late", "join skye top ann {ann_key}") == help.greeting + ending
+    wait(2m)
+    expect send("late", "join skye top ann {ann_key}") == no_team
+    expect send("late", "join skye under cy {cy_key}") == no_team
+  })
+}
+
+test "each game under one name keeps its own ending, apart from the game that has the name now"
+    with scenarios {
+  with_server(() => {
+    (ann_key, _) = cut_off_in_last_round()
+    ending = finish_and_quit()
+    welcome = send("eve", "join skye top eve")
+    expect welcome.contains("Round 1 of 20, top face: 0 of 0 houses")
+    eve_key = key_in(welcome) else panic("eve couldn't join")
+
+    expect send("ann", "join skye top ann {ann_key}") == help.greeting + ending
+    expect receive("eve") == ""
+    expect send("eve", "who") == "The top team: eve\nThe under team: (nobody)\n"
+
+    _ = join("fay", "skye under")
+    for _ in 0..20 {
+      for player in ["eve", "fay"] { _ = send(player, "pass") }
+    }
+
+    for player in ["eve", "fay"] { _ = send(player, "quit") }
+    expect send("ann", "join skye top eve {eve_key}").ends_with("It's a draw, at 0 each.\n")
+    expect send("ann", "join skye top ann {ann_key}") == ending
+  })
+}
+
+test "a key seats you on a finished island while anyone is there, and the hour starts after that"
+    with scenarios {
+  with_server(() => {
+    (key, _) = cut_off_in_last_round()
+    _ = send("cy", "pass")
+    wait(30m)
+    expect join("ann", "skye top", key) == key
+    for player in ["ann", "cy"] { close(player) }
+    wait(59m)
+    expect send("ann", "join skye top ann {key}").contains("That game has ended.")
+  })
+}
+
+test "a game that the clock finishes with nobody there keeps its ending too" with scenarios {
+  with_server(() => {
+    (key, _) = cut_off_in_last_round()
+    close("cy")
+    wait(181s)
+    expect send("eve", "join skye under eve").contains("Round 1 of 20")
+    wait(56m)
+    reply = send("ann", "join skye top ann {key}")
+    expect reply.contains("That game has ended.") and reply.ends_with("wins, 19 to 0.\n")
+    wait(2m)
+    expect send("ann", "join skye top ann {key}") == no_team
+  })
+}
+
+test "a player who comes back just as the rival finishes and quits sees the result" with scenarios {
+  with_server(() => {
+    (key, _) = cut_off_in_last_round()
+    lines = [("cy", "pass\nquit"), ("eve", "join skye top eve"), ("ann", "join skye top ann {key}")]
+    replies = simulate(only: [], () => tasks.map(lines, ((player, line)) => send(player, line)))
+    expect (replies[2] + receive("ann")).ends_with("The top team wins, 19 to 0.\n")
+  })
+}
+
 test "a typo keeps the connection open, and an overlong line closes it" with scenarios {
   with_server(() => {
     expect send("ann", "jion").contains("No. That isn't a command.")
