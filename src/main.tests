@@ -566,6 +566,59 @@ test "a player who comes back just as the rival finishes and quits sees the resu
   })
 }
 
+type Place = skye | mull
+type Farewell = both_stay | top_leaves | both_leave
+type Pause = Int where 0 <= it <= 40  // in minutes
+data Finish { place: Place, farewell: Farewell, pause: Pause }
+data PastGame { place: Place, keys: List<Text>, left_at_ms: Int, houses: Int }
+
+// Plays a whole game, in which the top team builds `houses` houses, so that its ending is its own.
+fn play_to_the_end(finish: Finish, houses: Int) -> PastGame {
+  keys = [join("ann", "{finish.place} top"), join("cy", "{finish.place} under")]
+  for round in 1..=19 {
+    _ = send("ann", if round <= houses { "house a{round}" } else { "pass" })
+    _ = send("cy", "pass")
+  }
+
+  _ = send("ann", "pass")
+  if finish.farewell is not :both_stay { close("ann") }
+  if finish.farewell is not :both_leave { _ = send("cy", "pass") }
+  if finish.farewell is :both_stay { close("ann") }
+  close("cy")
+  left_at_ms = checkpoint().at
+  wait(4s)  // The clock plays the last round, if cy didn't.
+  PastGame { place: finish.place, keys: copy keys[..], left_at_ms, houses }
+}
+
+test "however games end, a key gets just its own game's ending, on its own face, for the hour" (
+  finishes: [Finish; 3],
+) with scenarios {
+  with_short_turns(() => {
+    var past = List<PastGame>()
+    for number, finish in finishes {
+      past.push(play_to_the_end(finish, number + 2))
+      wait(Duration.from_seconds(60 * finish.pause))
+      for game in past {
+        for place in Place.all {
+          for at, face in ["top", "under"] {
+            for key in game.keys {
+              is_kept = checkpoint().at - game.left_at_ms < 1h.ms()
+              reply = send("asker", "join {place} {face} ann {key}")
+              if is_kept and place == game.place and key == game.keys[at] {
+                expect reply.contains("has ended.\n\nThe top town, with 0 of {game.houses} houses")
+              } else {
+                expect reply.trim_prefix(help.greeting) == no_team
+              }
+            }
+          }
+        }
+      }
+
+      close("asker")
+    }
+  })
+}
+
 test "a typo keeps the connection open, and an overlong line closes it" with scenarios {
   with_server(() => {
     expect send("ann", "jion").contains("No. That isn't a command.")
