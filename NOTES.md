@@ -4,9 +4,6 @@
 SPEC.md is a short brief, so README.md's rules of play are decisions. These are the ones that the
 owner is likeliest to want changed.
 
-- **Should a result wait for a player who was cut off?** Taken as no. If you're cut off in the last
-  round and your rival finishes and leaves, you never see their town or who won. It could be kept
-  for an hour, but then the island's name wouldn't be free for a rematch.
 - **Should an order name its round?** Taken as no. One that arrives just after a round is played,
   from a slower teammate or after a timeout, is the team's order for the next round. The rival can
   have it played before the team has read the new map.
@@ -21,6 +18,7 @@ owner is likeliest to want changed.
 6. Each team gets one turn a round, and neither face has an advantage.
 7. A key only seats a player in the team that it was made for, and a new team inherits nothing from
    one that left.
+8. A kept ending is shown only to someone with a key of that game, and shows nothing of any other game.
 
 ## Other rules that a player would notice
 - Commands and names ignore case. A name is 1 to 20 letters, digits, dashes or underscores, and two
@@ -34,11 +32,14 @@ owner is likeliest to want changed.
   refused.
 - A team can order before it has a rival. No clock runs until the rival arrives.
 - `who` names the players on both faces.
-- When the last player leaves, a game that's under way is kept for an hour. One that's over, or has
-  had no round played, is forgotten at once, along with its keys.
+- When the last player leaves, a game that's under way is kept for an hour. One that has had no round
+  played is forgotten at once.
+- If the clock finishes a game that everyone has left, its ending's hour still runs from when they left.
+- A player who's on an island is refused every `join`, even one that asks for an ending.
 - A team has up to 16 players. Anyone who can connect can start an island.
 - The server keeps up to 10,000 deserted games. Past that, the address that started the most of them
   loses the one that has been deserted longest. Players behind one proxy count as one address.
+- It also keeps up to 10,000 endings, counted apart from those, which make way by the same rule.
 - A game counts as started by the address that founded the older of the two teams that play it.
 - A connection is closed for a wrong key, a line of over 512 bytes, 64 KB of unread messages beyond
   what the network holds, or ten minutes of silence before it joins. A typo doesn't close it, and

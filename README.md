@@ -71,6 +71,10 @@ Until round 1 is played, a team lasts only while it has a player on. When its la
 face opens, its key stops working, its order is dropped, any clock stops, and the other team is told.
 After round 1, an empty face stays its team's.
 
+When the last player leaves a finished game, its name is free at once, and its ending is kept for an
+hour. To see it, `join` your old face with your old key, even if a new game has the name. That seats
+you nowhere. While anyone is still on the finished island, your key seats you there instead.
+
 Games are kept only in memory, and the connection isn't encrypted.
 
 ## What's proved, and what's tested
@@ -91,7 +95,7 @@ Games are kept only in memory, and the connection isn't encrypted.
 **Proved of the server:**
 - Until the end, no message from an island to a team depends on the other team's buildings, score,
   waiting order, talk or key. That covers joining, leaving, orders, refusals, timeouts, `try`,
-  `look`, `water`, `say` and `who`, and no other code looks at a town.
+  `look`, `water`, `say` and `who`, and no other code looks at a town before the end.
 - A message is queued only for the player that it names, or for the team that it names on its own
   island.
 - A team's key is 16 random bytes, and doesn't change while the team lasts. A face that has a team
@@ -105,6 +109,8 @@ Games are kept only in memory, and the connection isn't encrypted.
   a face that has a team. It starts with the whole turn time, and nothing moves it. Once it has run
   out, the late team's orders change nothing until the round is played, and that's the team that's
   told "Time is up".
+- A kept ending is just what `look` showed of one finished game. A join gets it only by naming that
+  game's island, a face and that face's key, and then nobody is seated or sent anything else.
 
 **Where the proofs stop.** They say what's in a message and who may get it, but not when it's sent or
 that it arrives. A team can see whether its rival has ordered, how long that took, and who is
@@ -118,7 +124,8 @@ the change that it's in.
 - Reading commands, the drawing of maps, the words that report a shove, previews, the ending, and
   that `water` shows a shortest walk.
 - That a round is timed out when its clock runs out, and that `--turn-time` sets the clock.
-- How long a deserted game is kept, and which one makes way when there are too many.
+- That every finished game's ending is kept. How long an ending or a deserted game is kept, and which
+  one makes way when there are too many.
 - Players who act at once, the limits on lines, unread messages and silence, `quit`, and starting
   and stopping the server.
 

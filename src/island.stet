@@ -2,6 +2,8 @@
 part secrecy
 
 import ./command { Action }
+import ./desertion { Desertion }
+import ./endings { Ending }
 import ./face { Both, Face }
 import ./game { Game }
 import ./move { Move }
@@ -9,11 +11,9 @@ import ./screen
 import ./team { Player, Source, Team }
 import ./terrain
 
-const time_to_return = 1h
-
 pub type Island {
   game: Game,
-  pub readonly started_by: Source,
+  started_by: Source,
   pub readonly teams: Both<Team> = Both { top: Team(), under: Team() },
   turn_time: Duration,
   deadline: MonotonicTime? = none,
@@ -112,8 +112,33 @@ pub fn Island.can_be_forgotten(self, now: MonotonicTime) -> Bool {
     @deserted_at is some(left) and now - left >= 1h
   }
 
-  since = @deserted_at else return false
-  @game.rounds_played == 0 or @game.is_over() or now - since >= time_to_return
+  deserted = @desertion() else return false
+  @game.rounds_played == 0 or @game.is_over() or deserted.has_expired(now)
+}
+
+pub fn Island.desertion(self) -> Desertion? {
+  Desertion { started_by: @started_by, left_at: try @deserted_at }
+}
+
+// What's kept of a finished game, once everyone has left.
+pub fn Island.ending(self, name: Str) -> Ending? {
+  claim (result is not none) == (@game.is_over() and @deserted_at is not none)
+
+  // It has this game's keys, and just what `look` showed.
+  claim if result is some(ending) {
+    ending.island == name and every face: Face {
+      @teams.on(face).key == ending.keys.on(face) and ending.text == screen.picture(@game, face)
+    }
+  }
+
+  if not @game.is_over() { return none }
+  (some(top), some(under)) = (@teams.top.key, @teams.under.key) else panic("two teams played")
+  Ending {
+    island: name,
+    keys: Both { top, under },
+    text: screen.ending(@game),
+    desertion: try @desertion(),
+  }
 }
 
 pub fn Island.admit(

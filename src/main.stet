@@ -6,18 +6,22 @@ import cli
 import net
 import tasks
 import server/listener
+import ./endings { Endings }
 import ./game { Game }
 import ./island { Island }
 import ./outbox { Outboxes }
 import ./state { Shared }
 import ./talk
 
-// The towns are only looked at in the methods that secrecy.stet covers.
-claim never uses Game.view except [Island.admit, Island.act, Island.time_out]
+// The towns are only looked at in the methods that secrecy.stet covers, and once the game is over.
+claim never uses Game.view except [Island.admit, Island.act, Island.time_out, Island.ending]
 claim never uses Game.refusal except [Island.act]
 
 // Whatever reaches a player's outbox was addressed to them.
 claim never uses Outboxes.add except [state.State.deliver]
+
+// Every ending that's kept comes from its own island.
+claim never uses Endings.keep except [state.State.forget_if_due]
 
 data Options is cli.Cli {
   listen: net.Address,       // where players connect

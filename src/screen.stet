@@ -72,7 +72,7 @@ pub fn preview(view: View, move: Move) -> Text {
   "\n{map(land)}With {move_text(move)}, you'd have {supply(land)}. Nothing was ordered.\n"
 }
 
-fn ending(game: Game) -> Text {
+pub fn ending(game: Game) -> Text {
   var text = ""
   for face in Face.all {
     view = game.view(face)

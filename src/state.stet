@@ -4,6 +4,8 @@ import codec
 import shared_state { SharedState, Table, Tx, Visitor }
 import tasks
 import ./command { Action, Join }
+import ./desertion
+import ./endings { Endings }
 import ./face { Face }
 import ./island { Island, Message }
 import ./outbox { Outboxes }
@@ -15,6 +17,7 @@ pub type State {
   turn_time: Duration,
   max_deserted: Size = 10_000,  // The other islands are limited by the number of connections.
   islands: Table<Text, Island> = Table(),
+  endings: Endings = Endings(),
   pub outboxes: Outboxes = Outboxes(),
   next_player_id: Int = 0,
 }
@@ -22,7 +25,7 @@ pub type State {
   claim every method except [visit_tables, leave] { keeps_seats(old @islands, @islands, none) }
 
   // No island is dropped for the sake of a player who joins or acts.
-  claim every method except [visit_tables, leave, limit_deserted, tick] {
+  claim every method except [visit_tables, leave, forget_if_due, limit_deserted, tick] {
     every name: Text {
       if (old @islands).has(name) { @islands.has(name) }
     }
@@ -48,8 +51,11 @@ spec fn is_seated(islands: Table<Text, Island>, name: Text, face: Face, id: Int)
 // Where a player is. Only `join` makes one.
 pub type Seat { island: Text, face: Face, pub readonly player: Player }
 
+pub type Welcome = seated(Seat) | game_ended(ending: Text)
+
 fn State.visit_tables(edit self, edit visitor: Visitor) {
   @islands.visit(edit visitor)
+  @endings.visit(edit visitor)
   @outboxes.visit(edit visitor)
 }
 
@@ -57,8 +63,20 @@ pub fn new(turn_time: Duration) -> SharedState<State> {
   shared_state.new(State { turn_time }, State.visit_tables)
 }
 
+// Answers a `join`. The key of a finished game gets its ending, whatever has the name now.
+pub fn State.welcome(edit self, edit tx: Tx, join: Join, source: Source) -> Welcome {
+  claim if (old @endings).find(join) is some(ending) {
+    succeeds and result == :game_ended(ending.text) and identical(self, old self)
+  } else {
+    fails or result is :seated(_)
+  }
+
+  if @endings.find(join) is some(ending) { return :game_ended(ending.text) }
+  :seated(@join(edit tx, join, source))
+}
+
 // Seats a player. An island appears when it's first named.
-pub fn State.join(edit self, edit tx: Tx, join: Join, source: Source) -> Seat {
+fn State.join(edit self, edit tx: Tx, join: Join, source: Source) -> Seat {
   claim if succeeds { old @next_player_id <= result.player.id < @next_player_id }
 
   // Only the team that's asked for can turn a player away, whatever is on the other islands.
@@ -111,29 +129,29 @@ pub fn State.leave(edit self, edit tx: Tx, seat: Seat) {
   now = Clock.monotonic()
   messages = @islands.at_to_edit(seat.island).remove(seat.island, seat.face, seat.player, now)
   @deliver(edit tx, seat.island, messages)
-  island = @islands.at(seat.island)
-  if island.can_be_forgotten(now) {
-    @islands.remove(seat.island)
-  } else if island.deserted_at is not none {
-    @limit_deserted()
-  }
+  @forget_if_due(seat.island, now)
+  if @islands.get(seat.island)?.deserted_at is not none { @limit_deserted() }
 }
 
-// If there's one deserted game too many, the address that started the most of them loses its
-// oldest. So someone who deserts game after game only pushes out their own.
+fn State.forget_if_due(edit self, name: Str, now: MonotonicTime) {
+  claim before Endings.keep(_, kept) {
+    (old @islands).get(name) is some(here) and here.ending(name) == kept
+  }
+
+  island = @islands.at(name)
+  if not island.can_be_forgotten(now) { return }
+  if island.ending(name) is some(ending) { @endings.keep(ending) }
+  @islands.remove(name)
+}
+
+// Drops a deserted game, if there's one too many.
 fn State.limit_deserted(edit self) {
   if @islands.size() <= @max_deserted { return }  // This saves looking at every island.
   deserted = @islands.keys_where((_, island) => island.deserted_at is not none)
   if deserted.size <= @max_deserted { return }
 
-  var counts = Map<Source, Int>()
-  for name in deserted { counts.increment(@islands.at(name).started_by) }
-  loser = deserted.min_by(name => {
-    island = @islands.at(name)
-    (-counts[island.started_by], island.deserted_at else panic("it's deserted"))
-  }) else panic("there are too many")
-
-  @islands.remove(loser)
+  desertions = deserted.map(name => @islands.at(name).desertion() else panic("it's deserted"))
+  @islands.remove(deserted[desertion.first_to_make_way(desertions)])
 }
 
 pub fn State.act(edit self, edit tx: Tx, seat: Seat, action: Action) {
@@ -149,10 +167,11 @@ pub fn State.act(edit self, edit tx: Tx, seat: Seat, action: Action) {
   @deliver(edit tx, seat.island, messages)
 }
 
-// Plays the rounds whose time has run out, and forgets abandoned games, until it's canceled.
+// Plays the rounds whose time has run out, and forgets old games and endings, until it's canceled.
 pub fn keep_time() {
   while tasks.sleep(1s) is :woke {
     now = Clock.monotonic()
+    shared_state.change(Shared, (state, _) => state.endings.forget_expired(now))
     for name in shared_state.read(Shared, state => state.islands_due(now)) {
       // A panic here would otherwise end every game.
       tasks.isolated(() => {
@@ -174,10 +193,12 @@ fn State.tick(edit self, edit tx: Tx, name: Str, now: MonotonicTime) {
   claim before State.deliver(_, _, to, sent) { to == name and last Island.time_out returned sent }
 
   edit island = @islands.get_to_edit(name) else return
-  if island.can_be_forgotten(now) { return @islands.remove(name) }
-  if not island.is_overdue(now) { return }
-  messages = island.time_out()
-  @deliver(edit tx, name, messages)
+  if island.is_overdue(now) {
+    messages = island.time_out()
+    @deliver(edit tx, name, messages)
+  }
+
+  @forget_if_due(name, now)
 }
 
 fn State.deliver(edit self, edit tx: Tx, island: Str, messages: [Message]) {

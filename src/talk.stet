@@ -41,16 +41,19 @@ fn wait_for_join(edit connection: listener.Connection) -> Member? {
     line = connection.read_line(max_line_size)
     match understand(edit connection, line) else continue {
       :join(join) => {
-        seat = shared_state.change(
+        welcome = shared_state.change(
           Shared,
-          (state, tx) => state.join(edit tx, join, source),
+          (state, tx) => state.welcome(edit tx, join, source),
         ) catch refusal {
           refuse(edit connection, refusal.reason)
           if refusal is :wrong_key { return none }
           continue
         }
 
-        return Member { seat }
+        match welcome {
+          :seated(seat) => return Member { seat }
+          :game_ended(ending) => connection.send("That game has ended.\n{ending}")
+        }
       }
       :act(_) => refuse(edit connection, "First: join ISLAND top|under NAME")
       :help => connection.send(help.commands)

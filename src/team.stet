@@ -10,7 +10,7 @@ pub data Player { id: Int, name: Text, source: Source }
 
 // Once a round has been played, the key stays when the players leave, so that they can come back.
 pub type Team {
-  key: Text? = none,
+  pub readonly key: Text? = none,
   pub readonly founded_by: Source? = none,
   pub readonly players: List<Player> = [],
 }

@@ -1,0 +1,62 @@
+// The endings of finished games, kept for players who missed them. They're apart from the islands,
+// whose names are free for new games.
+import shared_state { Table, Visitor }
+import ./command { Join }
+import ./desertion { Desertion }
+import ./face { Both, Face }
+
+pub data Ending { island: Text, keys: Both<Text>, text: Text, desertion: Desertion }
+
+// What a join has to name to be shown an ending.
+data Credentials { island: Text, face: Face, key: Text }
+
+fn Ending.credentials(self, face: Face) -> Credentials {
+  Credentials { island: @island, face, key: @keys.on(face) }
+}
+
+// Each ending has a row for each face.
+pub type Endings { max_count: Size = 10_000, rows: Table<Credentials, Frozen<Ending>> = Table() }
+  claim every given: Credentials {
+    if @rows.get(given) is some(ending) { ending.value.credentials(given.face) == given }
+  }
+
+  // Only `keep` adds an ending, and nothing alters one.
+  claim every method except [visit, keep] {
+    every given: Credentials {
+      not @rows.has(given) or @rows.get(given) == (old @rows).get(given)
+    }
+  }
+
+pub fn Endings.new() -> Endings { Endings {} }
+
+pub fn Endings.visit(edit self, edit visitor: Visitor) { @rows.visit(edit visitor) }
+
+pub fn Endings.find(self, join: Join) -> Ending? {
+  // An ending is found only by its own island, with the key of the face that's named.
+  claim if result is some(ending) {
+    ending.island == join.island
+      and join.key == ending.keys.on(join.face)
+      and @rows.get(ending.credentials(join.face))?.value == ending
+  }
+
+  ending = try @rows.get(Credentials { island: join.island, face: join.face, key: try join.key })
+  ending.value
+}
+
+pub fn Endings.keep(edit self, ending: Ending) {
+  claim every given: Credentials {
+    if @rows.get(given) is some(kept) { kept.value == ending or kept == (old @rows).get(given) }
+  }
+
+  row = Frozen.of(ending)
+  for face in Face.all { @rows.put(ending.credentials(face), row) }
+  if @rows.size() <= 2 * @max_count { return }
+
+  kept = @rows.keys_where((given, _) => given.face is :top).map(given => copy @rows.at(given))
+  loser = kept[desertion.first_to_make_way(kept.map(each => each.desertion))]
+  for face in Face.all { @rows.remove(loser.value.credentials(face)) }
+}
+
+pub fn Endings.forget_expired(edit self, now: MonotonicTime) {
+  @rows.retain((_, ending) => not ending.desertion.has_expired(now))
+}
