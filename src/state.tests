@@ -77,6 +77,22 @@ test "islands that are in use don't keep a new one out, or push a deserted game 
   expect state.islands.size() == 6 and state.islands.has("paused")
 }
 
+test "endings and deserted games don't take each other's room" {
+  var state = State { turn_time: 3m, max_deserted: 1 }, tx = Tx.for_test()
+  state.abandon_game("paused")
+  seats = [state.arrive("skye", :top), state.arrive("skye", :under)]
+  key = copy state.islands.at("skye").teams.top.key
+  for _ in 0..20 {
+    for seat in seats { state.act(edit tx, seat, :order(:pass)) }
+  }
+
+  for seat in seats { state.leave(edit tx, seat) }
+  expect state.islands.keys() == ["paused"]
+
+  state.abandon_game("later")
+  expect state.endings.find(Join { island: "skye", face: :top, player: "ann", key }) is not none
+}
+
 expect State { turn_time: 3m }.max_deserted == 10_000
 
 test "an order that arrives just as a round is found overdue doesn't cost a second round" {

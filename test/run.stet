@@ -2,31 +2,9 @@
 // two full teams who send the longest lines. Then it fills the server with deserted games.
 //
 // This runs in an empty folder, with the program's path in PROGRAM and a free port in PORT.
-import exec
 import net
-import settings
-import sockets { Sockets }
 import tasks
-import unix
-
-type Client { socket: net.Conn, unread: Text = "" }
-
-fn Client.send(self, line: Str) { @socket.add("{line}\n".bytes) }
-
-// Skips to the next line that starts with `prefix`, and returns the rest of that line.
-fn Client.expect_line(edit self, prefix: Str) -> Text {
-  loop {
-    (first, after) = @unread.cut('\n')
-    if after is some(rest) {
-      line = copy first
-      @unread = copy rest
-      if line.strip_prefix(prefix) is some(found) { return found }
-    } else {
-      bytes = @socket.next() else panic("the connection closed before: {prefix}")
-      @unread.add(bytes.utf8_lossy())
-    }
-  }
-}
+import ./harness { Client, abandon_game, connect_from_elsewhere, reply_to_key, with_server }
 
 // Connects `size` players to one face.
 fn team(port: net.Port, place: Str, size: Int) -> List<Client> {
@@ -56,35 +34,8 @@ fn play(port: net.Port, island: Str, team_size: Int, orders: [Str]) -> Text {
   verdict
 }
 
-// Connects from another address than the other clients do.
-fn connect_from_elsewhere(port: net.Port) -> Client {
-  :ok(socket) = Sockets.open(:ipv4) else panic("there's no socket")
-  if Sockets.bind(socket, "127.0.0.2", 0) is not :done { panic("127.0.0.2 isn't available") }
-  if Sockets.connect(socket, "127.0.0.1", port) is not :connected { panic("couldn't connect") }
-  Client { socket }
-}
-
-// Plays one round on a new island and leaves it. Returns the top team's key.
-fn abandon_game(port: net.Port, island: Str, take top: Client) -> Text {
-  var clients = [top, Client { socket: net.connect("127.0.0.1", port) }]
-  clients[0].send("join {island} top ann\npass")
-  key = clients[0].expect_line("Teammates join with: join {island} top NAME ")
-  clients[1].send("join {island} under cy\npass")
-  for edit client in clients {
-    _ = client.expect_line("Round 1 is played.")
-    client.send("quit")
-    while client.socket.next() is not none {}
-  }
-
-  key
-}
-
-// Whether the key still leads to the top face of a game that's under way.
 fn can_return(port: net.Port, island: Str, key: Str) -> Bool {
-  var client = Client { socket: net.connect("127.0.0.1", port) }
-  client.send("join {island} top ann {key}")
-  _ = client.expect_line("To play:")
-  client.expect_line("") == "ann joins the top team."
+  reply_to_key(port, island, key) == "ann joins the top team."
 }
 
 // One address deserts as many games as the server keeps. Its first makes way, and not an older one.
@@ -99,14 +50,9 @@ fn flood(port: net.Port) {
   if not can_return(port, "flood-1", keys[1]) { panic("too few deserted games were kept") }
 }
 
-fn main() {
-  program = Env.get("PROGRAM") else panic("PROGRAM isn't set")
-  port = settings.port("PORT") else panic("PORT isn't set")
-  command = exec.any_program(program, ["--listen", "127.0.0.1:{port}"])
-  :started(server) = exec.start(command, exec.Start { output: :pipe, error: :inherit })
-    else panic("the server didn't start")
-  if Exec.stream(server, :output)?.next() is none { panic("the server didn't start") }
+fn main() { with_server(play_and_flood) }
 
+fn play_and_flood(port: net.Port) {
   // The three houses are supplied from rounds 2, 3 and 5.
   verdict = play(port, "skye", 16, ["down f3", "house f4", "house f2", "stair e3", "house d3"])
   if verdict != "The top team wins, {19 + 18 + 16} to 0." { panic("wrong verdict: {verdict}") }
@@ -116,10 +62,4 @@ fn main() {
   if verdicts.any(each => each != "It's a draw, at 0 each.") { panic("a dry house scored") }
 
   flood(port)
-
-  // On Windows, :term is a kill.
-  stopped = exec.stop(server, :term, 10s)
-  if stopped is not :exited(0) and Process.system() is not :windows {
-    panic("the server didn't stop cleanly")
-  }
 }
