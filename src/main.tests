@@ -216,6 +216,55 @@ test "when teammates and rivals order at once, each team gets one turn" with sce
   })
 }
 
+test "a slower teammate's order for round 1 isn't played in round 2" with scenarios {
+  with_server(() => {
+    _ = join("bo", "skye top", join("ann", "skye top"))
+    _ = join("cy", "skye under")
+    _ = send("cy", "pass")
+    for player in ["ann", "bo"] { _ = receive(player) }
+    news = send("ann", "1 down f3")
+    expect news.starts_with("ann orders: down f3\n\nRound 1 is played. Your team: down f3.")
+    expect receive("bo") == news
+    _ = receive("cy")
+
+    for line in ["1 down f3", "1 house f3"] {
+      expect send("bo", line) == "No. That order is for round 1, and this is round 2.\n"
+    }
+
+    wait(4m)  // A clock would have run out by now.
+    expect receive("ann") == "" and receive("cy") == ""
+    expect send("ann", "look").ends_with("Your move.\n")
+  })
+}
+
+test "an order for a later round leaves the waiting order alone" with scenarios {
+  with_server(() => {
+    _ = join("ann", "skye top")
+    _ = join("cy", "skye under")
+    for player in ["cy", "ann"] { _ = send(player, "pass") }
+    expect send("ann", "2 house f4") == "ann orders: house f4\n"
+    expect send("ann", "3 pass") == "No. That order is for round 3, and this is round 2.\n"
+    for line in ["0 pass", "21 pass", "2", "2 look"] {
+      expect send("ann", line) == "No. That isn't a command. Try: help\n"
+    }
+
+    expect send("ann", "try 2 pass") == "No. Give an order to try, as in: try house c4\n"
+    expect send("ann", "look").ends_with("Your order: house f4.\n")
+  })
+}
+
+test "when teammates give one round's order at once, it's played once" with scenarios {
+  with_server(() => {
+    _ = join("bo", "skye top", join("ann", "skye top"))
+    _ = join("cy", "skye under")
+    orders = [("ann", "1 down f3"), ("bo", "1 down f3"), ("cy", "1 pass")]
+    _ = simulate(only: [], () => tasks.map(orders, ((player, order)) => send(player, order)))
+    _ = receive("ann")
+    map = send("ann", "look")
+    expect map.contains("3~") and map.contains("Round 2 of 20") and map.ends_with("Your move.\n")
+  })
+}
+
 // Plays all but the last round, and returns everything that `face` was sent after it joined.
 fn transcript(face: Str, other: Str, rival_moves: [Str]) -> Text {
   _ = join("spy", "skye {face}")
@@ -457,6 +506,7 @@ test "both teams see both towns at the end, and the name is free once they leave
     expect ending.ends_with("The game is over. The top team wins, 19 to 0.\n")
     expect receive("ann").ends_with(ending)
     expect send("ann", "pass") == "No. The game is over.\n"
+    expect send("ann", "5 pass") == "No. The game is over.\n"
 
     for player in ["ann", "cy"] { close(player) }
     expect send("di", "join skye top di").contains("Round 1 of 20")
