@@ -1,5 +1,6 @@
 // Turns a line that a player typed into a command.
 import ./face { Face }
+import ./game { round_count }
 import ./grid { Cell }
 import ./move { Kind, Move }
 import ./rock { Direction, Shove }
@@ -14,8 +15,10 @@ fn is_name_byte(byte: u8) -> Bool { byte is 'a'..='z' | '0'..='9' | '-' | '_' }
 
 pub data Join { island: Name, face: Face, player: Name, key: Text? }
 
-// What a player can do once they're on an island.
-pub type Action = order(Move) | preview(Move) | look | water | say(Text) | who
+pub type Round = Int where 1 <= it <= round_count
+
+// What a player can do once they're on an island. An order may name the round that it's meant for.
+pub type Action = order(Move, Round?) | preview(Move) | look | water | say(Text) | who
 
 pub type Command = join(Join) | act(Action) | help | rules | quit
 
@@ -44,7 +47,7 @@ pub fn parse(line: Str) -> Command fails Mistake {
     ["try", ..] => :act(:preview(parse_move(words[1..]) catch :unknown { fail Mistake.bad_try }))
     ["look"] => :act(:look)
     ["water"] => :act(:water)
-    else => :act(:order(parse_move(words)))
+    else => :act(:order(parse_move(words), none))
   }
 }
 
@@ -91,7 +94,7 @@ expect parse("join skye left ann") fails :bad_join
 expect parse("join skye top a:b") fails :bad_name
 expect parse("join {"x".repeat(21)} top ann") fails :bad_name
 expect parse(each("dance", "", "pass a1")) fails :unknown
-expect parse("Up B1") == :act(:order(:shove(Shove { cell: 1, direction: :up })))
+expect parse("Up B1") == :act(:order(:shove(Shove { cell: 1, direction: :up }), none))
 expect parse(each("house", "down i1", "stair a1 a2")) fails :bad_cell
 expect parse(each("try", "try look")) fails :bad_try
 expect parse("  SAY  Dig at C4, Zoë ") == :act(:say("Dig at C4, Zoë"))

@@ -230,8 +230,13 @@ pub fn Island.act(
     (old @game).has_ordered(face) or @game == old @game
   }
 
+  // An order that names another round changes nothing, and only its sender hears of it.
+  claim if action is :order(_, some(round)) and round != (old @game).rounds_played + 1 {
+    identical(self, old self) and result is [message] and message.to == :player(player.id)
+  }
+
   // Only an order that's accepted changes the game. If the rival's is waiting, one round is played.
-  claim if action is :order(move) and (old self).accepts(face, move, now) {
+  claim if action is :order(move, _) and (old self).accepts(face, move, now) {
     ordered = with_order(old @game, face, move)
     @game == if (old @game).has_ordered(face.other()) { ordered.after_round() } else { ordered }
   } else {
@@ -239,7 +244,7 @@ pub fn Island.act(
   }
 
   match action {
-    :order(move) => @order(face, player, move, now)
+    :order(move, _) => @order(face, player, move, now)
     :preview(move) => [to_player(player, @preview(face, move))]
     :say(text) => [to_team(face, "<{player.name}> {text}\n")]
     :who => [to_player(player, @roster())]

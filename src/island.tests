@@ -29,8 +29,8 @@ test "an island ends up as if a team that left in round 1 had never come" (
 
   // Only one team orders, or the round would be played.
   if own_order is some(move) {
-    _ = visited.act(face, ann, :order(move), now)
-    _ = unvisited.act(face, ann, :order(move), now)
+    _ = visited.act(face, ann, :order(move, none), now)
+    _ = unvisited.act(face, ann, :order(move, none), now)
   } else {
     for action in visitor_actions { _ = visited.act(face.other(), visitor, action, now) }
   }

@@ -118,5 +118,5 @@ test "equal scores are a draw" {
 }
 
 test "a move is shown as it's typed" (move: Move) {
-  expect command.parse(move_text(move)) == :act(:order(move))
+  expect command.parse(move_text(move)) == :act(:order(move, none))
 }

@@ -97,8 +97,8 @@ pub fn an_order_keeps_secrets(
   spec plays = a.game.has_ordered(mover.other())
   prove plays == b.game.has_ordered(mover.other())
   prove game.differ_only_in_secrets(ordered_a, ordered_b, listener.face)
-  sent_a = a.act(mover, player, :order(in_a), now)
-  sent_b = b.act(mover, player, :order(in_b), now)
+  sent_a = a.act(mover, player, :order(in_a, none), now)
+  sent_b = b.act(mover, player, :order(in_b, none), now)
   proof if plays {
     game.secrets_outlast_a_round(ordered_a, ordered_b, listener.face)
     prove identical(a.game, ordered_a.after_round())
@@ -133,11 +133,11 @@ pub fn other_own_actions_keep_secrets(
   now: MonotonicTime,
 ) -> ProofOnly<Bool> fails nothing {
   proved require look_alike(a, b, listener.face)
-  proved require if action is :order(move) { not a.accepts(listener.face, move, now) }
+  proved require if action is :order(move, _) { not a.accepts(listener.face, move, now) }
 
   claim result
 
-  spec tried = if action is :order(move) | :preview(move) { move } else { Move.pass }
+  spec tried = if action is :order(move, _) | :preview(move) { move } else { Move.pass }
   proof game.secrets_are_not_seen(a.game, b.game, listener.face, tried)
   sent_a = a.act(listener.face, player, action, now)
   sent_b = b.act(listener.face, player, action, now)
@@ -157,7 +157,9 @@ pub fn other_rival_actions_are_silent(
   now: MonotonicTime,
 ) -> ProofOnly<Bool> fails nothing {
   proved require player.id != listener.id
-  proved require if action is :order(move) { not island.accepts(listener.face.other(), move, now) }
+  proved require if action is :order(move, _) {
+    not island.accepts(listener.face.other(), move, now)
+  }
 
   claim result
 

@@ -7,7 +7,7 @@ fn State.arrive(edit self, island: Str, face: Face, source: Source = 0) -> Seat 
 fn State.abandon_game(edit self, island: Str, source: Source = 0) {
   var tx = Tx.for_test()
   seats = [@arrive(island, :top, source), @arrive(island, :under)]
-  for seat in seats { @act(edit tx, seat, :order(:pass)) }
+  for seat in seats { @act(edit tx, seat, :order(:pass, none)) }
   for seat in seats { @leave(edit tx, seat) }
   _ = tasks.sleep(1s)
 }
@@ -62,7 +62,7 @@ test "a game doesn't count against an address whose team left it in round 1" {
   under = state.arrive("skye", :under, 1)
   state.leave(edit tx, visitor)
   seats = [state.arrive("skye", :top, 2), under]
-  for seat in seats { state.act(edit tx, seat, :order(:pass)) }
+  for seat in seats { state.act(edit tx, seat, :order(:pass, none)) }
   for seat in seats { state.leave(edit tx, seat) }
 
   _ = tasks.sleep(1s)
@@ -83,7 +83,7 @@ test "endings and deserted games don't take each other's room" {
   seats = [state.arrive("skye", :top), state.arrive("skye", :under)]
   key = copy state.islands.at("skye").teams.top.key
   for _ in 0..20 {
-    for seat in seats { state.act(edit tx, seat, :order(:pass)) }
+    for seat in seats { state.act(edit tx, seat, :order(:pass, none)) }
   }
 
   for seat in seats { state.leave(edit tx, seat) }
@@ -98,7 +98,7 @@ expect State { turn_time: 3m }.max_deserted == 10_000
 test "an order that arrives just as a round is found overdue doesn't cost a second round" {
   var state = State { turn_time: 3m }, tx = Tx.for_test()
   (prompt, late) = (state.arrive("skye", :top), state.arrive("skye", :under))
-  state.act(edit tx, prompt, :order(:pass))
+  state.act(edit tx, prompt, :order(:pass, none))
   _ = tasks.sleep(3m)
   now = Clock.monotonic()
   expect state.islands_due(now) == ["skye"]
@@ -106,7 +106,7 @@ test "an order that arrives just as a round is found overdue doesn't cost a seco
   // It's too late for the late team, but the other can still change its order.
   for seat in [late, prompt] {
     _ = state.outboxes.collect(seat.player.id)
-    state.act(edit tx, seat, :order(:pass))
+    state.act(edit tx, seat, :order(:pass, none))
   }
 
   expect state.outboxes.collect(late.player.id).text == "No. That came too late for this round.\n"
@@ -115,7 +115,7 @@ test "an order that arrives just as a round is found overdue doesn't cost a seco
   expect state.outboxes.collect(late.player.id).text.contains("Round 2 of 20")
 
   // This starts the clock for the next round, which a stale tick leaves alone.
-  state.act(edit tx, prompt, :order(:pass))
+  state.act(edit tx, prompt, :order(:pass, none))
   _ = state.outboxes.collect(late.player.id)
   state.tick(edit tx, "skye", now)
   expect not state.outboxes.has_output(late.player.id)
