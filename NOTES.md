@@ -1,12 +1,7 @@
 # Notes
 
 ## Open questions
-SPEC.md is a short brief, so README.md's rules of play are decisions. These are the ones that the
-owner is likeliest to want changed.
-
-- **Should an order name its round?** Taken as no. One that arrives just after a round is played,
-  from a slower teammate or after a timeout, is the team's order for the next round. The rival can
-  have it played before the team has read the new map.
+None.
 
 ## Rules that must always hold
 1. Every column keeps its thickness: a step up on one face is exactly a step down on the other.
@@ -18,7 +13,9 @@ owner is likeliest to want changed.
 6. Each team gets one turn a round, and neither face has an advantage.
 7. A key only seats a player in the team that it was made for, and a new team inherits nothing from
    one that left.
-8. A kept ending is shown only to someone with a key of that game, and shows nothing of any other game.
+8. A kept ending is shown only to someone with a key of that game, and shows nothing of any other
+   game.
+9. An order that names a round is never played in another.
 
 ## Other rules that a player would notice
 - Commands and names ignore case. A name is 1 to 20 letters, digits, dashes or underscores, and two

@@ -58,6 +58,7 @@ Cy saw f3 rise. If he guesses why, `down f3` fills in her pool.
 | `up c4`, `down c4` | Order a shove of one step |
 | `house c4`, `stair c4`, `cistern c4` | Order a building, on a dry and empty column |
 | `pass` | Order nothing |
+| `3 down c4` | Give any order for just that round, from 1 to 20. In any other, it's refused |
 | `try ORDER` | See what an order would do if the other side stayed quiet |
 | `look`, `water` | See your map, or each pool's height and each house's walk |
 | `say TEXT` | Talk to your own team |
@@ -66,6 +67,9 @@ Cy saw f3 rise. If he guesses why, `down f3` fills in her pool.
 Any teammate can give or change the order until the round is played. Once one team has ordered, the
 other has three minutes, or it passes. The server's `--turn-time 30s` changes that. A refusal begins
 with `No.` and doesn't use up the turn.
+
+An order with no round counts for the round in which it arrives. So one that comes just after a
+teammate's order or a timeout has ended a round is your order for the next. Name the round to be sure.
 
 Until round 1 is played, a team lasts only while it has a player on. When its last one leaves, its
 face opens, its key stops working, its order is dropped, any clock stops, and the other team is told.
@@ -88,7 +92,8 @@ Games are kept only in memory, and the connection isn't encrypted.
 - A building appears only where its own team orders it, and stays. A new cistern is empty, and each
   round fills or drains every cistern once, after the shoves. So with no pool and no stored water, a
   team scores nothing.
-- An order that's in time is accepted exactly if the rules allow it. The game ends after 20 rounds.
+- An order that names another round changes nothing, and only its sender is told. Any other that's
+  in time is accepted exactly if the rules allow it. The game ends after 20 rounds.
 - Both teams start dry, with the same landscape, no buildings and no score. Teams who swapped faces,
   each keeping its landscape, would get the same rounds and scores.
 

@@ -47,8 +47,14 @@ pub fn parse(line: Str) -> Command fails Mistake {
     ["try", ..] => :act(:preview(parse_move(words[1..]) catch :unknown { fail Mistake.bad_try }))
     ["look"] => :act(:look)
     ["water"] => :act(:water)
-    else => :act(:order(parse_move(words), none))
+    else => :act(parse_order(words))
   }
+}
+
+fn parse_order(words: [Str]) -> Action fails Mistake {
+  number = words.first()?.to_u64() else return :order(parse_move(words), none)
+  round = Round.of(number) else fail Mistake.unknown
+  :order(parse_move(words[1..]), round)
 }
 
 fn parse_move(words: [Str]) -> Move fails Mistake {
@@ -96,7 +102,14 @@ expect parse("join {"x".repeat(21)} top ann") fails :bad_name
 expect parse(each("dance", "", "pass a1")) fails :unknown
 expect parse("Up B1") == :act(:order(:shove(Shove { cell: 1, direction: :up }), none))
 expect parse(each("house", "down i1", "stair a1 a2")) fails :bad_cell
-expect parse(each("try", "try look")) fails :bad_try
+expect parse(each("try", "try look", "try 2 pass")) fails :bad_try
+
+expect parse(
+  each("0 pass", "21 house", "-1 pass", "+1 pass", "{"9".repeat(30)} pass")
+) fails :unknown
+
+expect parse(each("2", "2 look", "2 quit", "2 try pass", "2 2 pass")) fails :unknown
+expect parse("2 house z9") fails :bad_cell
 expect parse("  SAY  Dig at C4, Zoë ") == :act(:say("Dig at C4, Zoë"))
 expect parse(each("say", "say a\rb", "say \u{1b}[2J")) fails :bad_speech
 

@@ -16,6 +16,7 @@ pub const commands: Text = """
     up c4, down c4                    shove a column by one step
     house c4, stair c4, cistern c4    build on a dry, empty column
     pass
+    3 down c4, 3 pass                 name the round, so it can't count for another
   These cost nothing:
     try ORDER    see what an order would do, if the other side stayed quiet
     look         your map and score

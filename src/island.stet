@@ -1,7 +1,7 @@
 // One game and its two teams. Whatever happens here returns the messages that it causes.
 part secrecy
 
-import ./command { Action }
+import ./command { Action, Round }
 import ./desertion { Desertion }
 import ./endings { Ending }
 import ./face { Both, Face }
@@ -236,7 +236,7 @@ pub fn Island.act(
   }
 
   // Only an order that's accepted changes the game. If the rival's is waiting, one round is played.
-  claim if action is :order(move, _) and (old self).accepts(face, move, now) {
+  claim if action is :order(move, round) and (old self).accepts(face, move, round, now) {
     ordered = with_order(old @game, face, move)
     @game == if (old @game).has_ordered(face.other()) { ordered.after_round() } else { ordered }
   } else {
@@ -244,7 +244,7 @@ pub fn Island.act(
   }
 
   match action {
-    :order(move, _) => @order(face, player, move, now)
+    :order(move, round) => @order(face, player, move, round, now)
     :preview(move) => [to_player(player, @preview(face, move))]
     :say(text) => [to_team(face, "<{player.name}> {text}\n")]
     :who => [to_player(player, @roster())]
@@ -253,9 +253,11 @@ pub fn Island.act(
   }
 }
 
-// An order has to be allowed, and a team's first in a round has to come before its time is up.
-spec fn Island.accepts(self, face: Face, move: Move, now: MonotonicTime) -> Bool {
+// An order has to be allowed and not name another round, and a team's first in a round has to come
+// before its time is up.
+spec fn Island.accepts(self, face: Face, move: Move, round: Round?, now: MonotonicTime) -> Bool {
   @game.refusal(face, move) is none
+    and (if round is some(named) { named == @game.rounds_played + 1 } else { true })
     and (@game.has_ordered(face) or if @deadline is some(deadline) { now < deadline } else { true })
 }
 
@@ -286,8 +288,15 @@ fn Island.order(
   face: Face,
   player: Player,
   move: Move,
+  round: Round?,
   now: MonotonicTime,
 ) -> List<Message> {
+  current = @game.rounds_played + 1
+  if round is some(named) and named != current and not @game.is_over() {
+    reason = "That order is for round {named}, and this is round {current}."
+    return [to_player(player, screen.refusal(reason))]
+  }
+
   is_change = @game.has_ordered(face)
 
   // The clocks are only looked at once a second, so the round may not have been timed out yet.

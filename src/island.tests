@@ -38,3 +38,18 @@ test "an island ends up as if a team that left in round 1 had never come" (
   _ = visited.remove("skye", face.other(), visitor, now)
   expect visited == unvisited
 }
+
+test "naming the current round plays and reports an order just as leaving it out does" (
+  orders: List<(Face, Move)>,
+) {
+  var bare = island_of(:top, ann)
+  bare.found_team(:under, visitor)
+  var named = copy bare
+  now = Clock.monotonic()
+  for (face, move) in orders {
+    round = Round.of(named.game.rounds_played + 1)
+    expect named.act(face, ann, :order(move, round), now)
+      == bare.act(face, ann, :order(move, none), now)
+    expect named == bare
+  }
+}

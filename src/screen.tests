@@ -119,4 +119,7 @@ test "equal scores are a draw" {
 
 test "a move is shown as it's typed" (move: Move) {
   expect command.parse(move_text(move)) == :act(:order(move, none))
+  for round in 1..=20 {
+    expect command.parse("{round} {move_text(move)}") == :act(:order(move, round))
+  }
 }

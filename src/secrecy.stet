@@ -70,7 +70,8 @@ pub fn leaving_keeps_secrets(
   proof_only(look_alike(a, b, listener.face) and listener.hears_the_same(sent_a, sent_b))
 }
 
-// An order is accepted on each island. If it's the rival's, it needn't be the same one.
+// An order is accepted on each island. If it's the rival's, it needn't be the same one. Naming its
+// round makes no difference to anyone.
 pub fn an_order_keeps_secrets(
   edit a: Island,
   edit b: Island,
@@ -79,10 +80,12 @@ pub fn an_order_keeps_secrets(
   player: Player,
   in_a: Move,
   in_b: Move,
+  round_in_a: Round?,
+  round_in_b: Round?,
   now: MonotonicTime,
 ) -> ProofOnly<Bool> fails nothing {
   proved require look_alike(a, b, listener.face)
-  proved require a.accepts(mover, in_a, now) and b.accepts(mover, in_b, now)
+  proved require a.accepts(mover, in_a, round_in_a, now) and b.accepts(mover, in_b, round_in_b, now)
   proved require if mover == listener.face { in_a == in_b } else { player.id != listener.id }
 
   // If this plays the round, the rival's shove is felt, and so it's no secret.
@@ -97,8 +100,8 @@ pub fn an_order_keeps_secrets(
   spec plays = a.game.has_ordered(mover.other())
   prove plays == b.game.has_ordered(mover.other())
   prove game.differ_only_in_secrets(ordered_a, ordered_b, listener.face)
-  sent_a = a.act(mover, player, :order(in_a, none), now)
-  sent_b = b.act(mover, player, :order(in_b, none), now)
+  sent_a = a.act(mover, player, :order(in_a, round_in_a), now)
+  sent_b = b.act(mover, player, :order(in_b, round_in_b), now)
   proof if plays {
     game.secrets_outlast_a_round(ordered_a, ordered_b, listener.face)
     prove identical(a.game, ordered_a.after_round())
@@ -107,7 +110,7 @@ pub fn an_order_keeps_secrets(
   }
 
   prove game.differ_only_in_secrets(a.game, b.game, listener.face)
-  prove a.deadline == b.deadline
+  prove a.deadline == b.deadline by { cases plays }
   prove look_alike(a, b, listener.face)
   proof game.secrets_are_not_seen(a.game, b.game, listener.face, :pass)
 
@@ -133,7 +136,7 @@ pub fn other_own_actions_keep_secrets(
   now: MonotonicTime,
 ) -> ProofOnly<Bool> fails nothing {
   proved require look_alike(a, b, listener.face)
-  proved require if action is :order(move, _) { not a.accepts(listener.face, move, now) }
+  proved require if action is :order(move, round) { not a.accepts(listener.face, move, round, now) }
 
   claim result
 
@@ -157,8 +160,8 @@ pub fn other_rival_actions_are_silent(
   now: MonotonicTime,
 ) -> ProofOnly<Bool> fails nothing {
   proved require player.id != listener.id
-  proved require if action is :order(move, _) {
-    not island.accepts(listener.face.other(), move, now)
+  proved require if action is :order(move, round) {
+    not island.accepts(listener.face.other(), move, round, now)
   }
 
   claim result

@@ -111,8 +111,15 @@ test "an order that arrives just as a round is found overdue doesn't cost a seco
 
   expect state.outboxes.collect(late.player.id).text == "No. That came too late for this round.\n"
   expect state.outboxes.collect(prompt.player.id).text == "ann changes the order to: pass\n"
+  for round in 1..=2 { state.act(edit tx, late, :order(:pass, round)) }
+  expect state.outboxes.collect(late.player.id).text
+    == "No. That came too late for this round.\nNo. That order is for round 2, and this is round 1.\n"
+
   state.tick(edit tx, "skye", now)
   expect state.outboxes.collect(late.player.id).text.contains("Round 2 of 20")
+  state.act(edit tx, late, :order(:pass, 1))
+  expect state.outboxes.collect(late.player.id).text
+    == "No. That order is for round 1, and this is round 2.\n"
 
   // This starts the clock for the next round, which a stale tick leaves alone.
   state.act(edit tx, prompt, :order(:pass, none))
