@@ -243,6 +243,17 @@ pub fn Island.act(
     @game == old @game
   }
 
+  // An accepted order stops the clock if it plays the round, and otherwise starts a rival's.
+  claim if action is :order(move, round) and (old self).accepts(face, move, round, now) {
+    if (old @game).has_ordered(face.other()) {
+      @deadline is none
+    } else if old @deadline is none and (old @teams).on(face.other()).is_founded() {
+      @deadline == now + @turn_time
+    } else {
+      @deadline == old @deadline
+    }
+  }
+
   match action {
     :order(move, round) => @order(face, player, move, round, now)
     :preview(move) => [to_player(player, @preview(face, move))]

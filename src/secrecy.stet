@@ -110,7 +110,7 @@ pub fn an_order_keeps_secrets(
   }
 
   prove game.differ_only_in_secrets(a.game, b.game, listener.face)
-  prove a.deadline == b.deadline by { cases plays }
+  prove a.deadline == b.deadline
   prove look_alike(a, b, listener.face)
   proof game.secrets_are_not_seen(a.game, b.game, listener.face, :pass)
 
@@ -147,7 +147,6 @@ pub fn other_own_actions_keep_secrets(
 
   // None of these changes an island, so only the replies are left to compare.
   prove identical(a, old a) and identical(b, old b)
-  prove a.game.is_over() or sent_a == sent_b by { cases action }
   proof_only(look_alike(a, b, listener.face) and (a.game.is_over() or sent_a == sent_b))
 }
 
