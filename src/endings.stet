@@ -52,7 +52,8 @@ pub fn Endings.keep(edit self, ending: Ending) {
   for face in Face.all { @rows.put(ending.credentials(face), row) }
   if @rows.size() <= 2 * @max_count { return }
 
-  kept = @rows.keys_where((given, _) => given.face is :top).map(given => copy @rows.at(given))
+  var kept = List<Frozen<Ending>>()
+  @rows.each((given, each) => if given.face is :top { kept.push(each) })
   loser = kept[desertion.first_to_make_way(kept.map(each => each.desertion))]
   for face in Face.all { @rows.remove(loser.value.credentials(face)) }
 }
