@@ -1,7 +1,10 @@
 # Notes
 
 ## Open questions
-None.
+- **If the clock finishes a game after everyone has left, when does its ending's hour start?** Taken
+  as when the last player left, so it can be seen for up to one turn time less than an hour.
+- **Who started a game whose first team left in round 1?** Taken as the address that founded the team
+  that stayed. Otherwise a visitor's flood could push out a game that they never played.
 
 ## Rules that must always hold
 1. Every column keeps its thickness: a step up on one face is exactly a step down on the other.
@@ -29,15 +32,13 @@ None.
   refused.
 - A team can order before it has a rival. No clock runs until the rival arrives.
 - `who` names the players on both faces.
-- When the last player leaves, a game that's under way is kept for an hour. One that has had no round
-  played is forgotten at once.
-- If the clock finishes a game that everyone has left, its ending's hour still runs from when they left.
+- When the last player leaves, a game that's under way is kept for an hour. One that has had no
+  round played is forgotten at once.
 - A player who's on an island is refused every `join`, even one that asks for an ending.
 - A team has up to 16 players. Anyone who can connect can start an island.
 - The server keeps up to 10,000 deserted games. Past that, the address that started the most of them
   loses the one that has been deserted longest. Players behind one proxy count as one address.
 - It also keeps up to 10,000 endings, counted apart from those, which make way by the same rule.
-- A game counts as started by the address that founded the older of the two teams that play it.
 - A connection is closed for a wrong key, a line of over 512 bytes, 64 KB of unread messages beyond
   what the network holds, or ten minutes of silence before it joins. A typo doesn't close it, and
   nor does a key for a face that has no team.

@@ -128,9 +128,11 @@ the change that it's in.
   scores differently, and compare every byte that the other team is sent.
 - Reading commands, the drawing of maps, the words that report a shove, previews, the ending, and
   that `water` shows a shortest walk.
+- That an order that names the current round is reported in the same words as one that doesn't.
 - That a round is timed out when its clock runs out, and that `--turn-time` sets the clock.
-- That every finished game's ending is kept. How long an ending or a deserted game is kept, and which
-  one makes way when there are too many.
+- That every finished game's ending is kept, found by its keys, and sent to the one who asked.
+- How long an ending or a deserted game is kept, whose address it counts against, and which one makes
+  way when there are too many.
 - Players who act at once, the limits on lines, unread messages and silence, `quit`, and starting
   and stopping the server.
 
