@@ -1,11 +1,5 @@
 # Notes
 
-## Open questions
-- **If the clock finishes a game after everyone has left, when does its ending's hour start?** Taken
-  as when the last player left, so it can be seen for up to one turn time less than an hour.
-- **Who started a game whose first team left in round 1?** Taken as the address that founded the team
-  that stayed. Otherwise a visitor's flood could push out a game that they never played.
-
 ## Rules that must always hold
 1. Every column keeps its thickness: a step up on one face is exactly a step down on the other.
 2. Rain stands in every hollow, up to where it would spill, and nowhere else.
@@ -19,6 +13,9 @@
 8. A kept ending is shown only to someone with a key of that game, and shows nothing of any other
    game.
 9. An order that names a round is never played in another.
+10. The computer's order never depends on our buildings, score, talk or waiting order.
+11. The computer plays by the same rules as we do, and its town is as secret as anyone's.
+12. Nobody ever gets onto the computer's face, and it never takes a face that has a team.
 
 ## Other rules that a player would notice
 - Commands and names ignore case. A name is 1 to 20 letters, digits, dashes or underscores, and two
@@ -30,15 +27,19 @@
 - Timing isn't secret. A round that takes the whole turn time shows that the rival built nothing.
 - A round is played up to a second after its time runs out. Meanwhile the late team's orders are
   refused.
-- A team can order before it has a rival. No clock runs until the rival arrives.
+- A team can order before it has a rival. No clock runs until a rival team of people arrives.
 - `who` names the players on both faces.
 - When the last player leaves, a game that's under way is kept for an hour. One that has had no
-  round played is forgotten at once.
+  round played is forgotten at once. The computer doesn't count as a player.
+- If the clock finishes a game after everyone has left, its ending's hour runs from when they left.
 - A player who's on an island is refused every `join`, even one that asks for an ending.
 - A team has up to 16 players. Anyone who can connect can start an island.
 - The server keeps up to 10,000 deserted games. Past that, the address that started the most of them
   loses the one that has been deserted longest. Players behind one proxy count as one address.
-- It also keeps up to 10,000 endings, counted apart from those, which make way by the same rule.
+- If a game's first team leaves in round 1, it counts as started by the address that founded the team
+  that stayed. A game against the computer counts against the people's address.
+- It also keeps up to 10,000 endings, counted apart from those, which make way by the same rule. A game
+  against the computer counts as one, like any other.
 - A connection is closed for a wrong key, a line of over 512 bytes, 64 KB of unread messages beyond
   what the network holds, or ten minutes of silence before it joins. A typo doesn't close it, and
   nor does a key for a face that has no team.
