@@ -1,7 +1,10 @@
 // What several modules' tests share.
+import random
+import ./game { Game, View }
 import ./grid { Cell, cell_count }
-import ./land { Measures, Town, empty_town }
-import ./rock { Height, Heights }
+import ./land { Building, Land, Measures, Town, empty_town }
+import ./move { Move }
+import ./rock { Height, Heights, Rock }
 
 pub fn at(name: Str) -> Cell { grid.parse(name) else panic("{name} isn't a column") }
 
@@ -24,4 +27,36 @@ pub fn town_with(buildings: Str) -> Town {
   }
 
   town
+}
+
+// A rugged face with pools, and a town of any size up to a whole game's.
+pub fn drawn_land(seed: u64) -> Land {
+  var rng = random.new(seed), ground: Heights = [4; cell_count], town = copy empty_town
+  range = 2 + rng.below(8)
+  lowest = rng.below(10 - range)
+  for cell in 0..cell_count { ground[cell] = Height(lowest + rng.below(range)) }
+  for _ in 0..rng.below(21) {
+    buildings: [Building; 3] = [:house, :stair, :cistern(Measures(rng.below(4)))]
+    town[rng.below(cell_count)] = buildings[rng.below(3)]
+  }
+
+  Land(ground, town)
+}
+
+// What `try` shows.
+pub fn tried(land: Land, move: Move) -> Land {
+  View { ..Game(Rock(land.ground)).view(:top), land }.preview(move)
+}
+
+// Counts the empty, dry columns where one more house would be supplied, by putting one on each.
+pub fn site_count(land: Land) -> Int {
+  var count = 0
+  for cell in 0..cell_count {
+    if land.town[cell] is not none or land.is_pool(cell) { continue }
+    var town = copy land.town
+    town[cell] = :house
+    if Land(land.ground, town).walk_from_house(cell) is not none { count += 1 }
+  }
+
+  count
 }
