@@ -1,16 +1,18 @@
 // Chooses the computer's orders.
+import ./game { round_count }
 import ./grid { cell_count }
-import ./land { Land }
+import ./land { Land, empty_town }
 import ./move { Kind, Move }
-import ./rock { Direction, Shove }
-import ./sketch { Sketch }
+import ./rock { Direction, Rock, Shove }
+import ./sketch { Sketch, Supply }
 
-pub type Level = easy
+pub type Level = easy | hard
 
 // This is given only the computer's own face and the round, so nothing else can sway it.
 pub fn choose(level: Level, land: Land, rounds_played: Size) -> Move {
   match level {
     :easy => if rounds_played % 2 == 0 { greedy_order(land) } else { :pass }
+    :hard => cunning_order(land, rounds_played)
   }
 }
 
@@ -20,6 +22,31 @@ fn greedy_order(land: Land) -> Move {
     supply = own.with_order(move).supply()
     (supply.houses, supply.sites)
   }) else panic("a pass is always allowed")
+}
+
+// Takes the order that gains the most points over the other team. That team's ground follows from
+// ours, but its town is a guess: a house every other round, on whichever columns are supplied.
+fn cunning_order(land: Land, rounds_played: Size) -> Move {
+  own = Sketch(land)
+  other = Sketch(Land(Rock(land.ground).heights(:under), empty_town))
+  rounds_left = round_count - rounds_played
+  allowed_orders(land).max_by(move => {
+    felt: Move = if move is :shove(shove) { :shove(shove.reversed()) } else { :pass }
+    other_houses = min(other.with_order(felt).supply().sites, (rounds_played + 1) / 2)
+    supply = own.with_order(move).supply()
+    lead = points_to_come(supply, rounds_left) - other_houses * min(rounds_left, rounds_to_mend)
+    (lead, supply.sites)
+  }) else panic("a pass is always allowed")
+}
+
+// How long the other team is expected to go without water that's been spoiled.
+const rounds_to_mend = 4
+
+// What a town would score if, after this round, it built on one of its sites in each round.
+fn points_to_come(supply: Supply, rounds_left: Int) -> Int {
+  var points = supply.houses * rounds_left
+  for delay in 1..=min(supply.sites, rounds_left) { points += rounds_left - delay }
+  points
 }
 
 // Ties go to the first in this list.
