@@ -5,17 +5,27 @@ import ./command { Join }
 import ./desertion { Desertion }
 import ./face { Both, Face }
 
-pub data Ending { island: Text, keys: Both<Text>, text: Text, desertion: Desertion }
+// The computer's face has no key.
+pub data Ending { island: Text, keys: Both<Text?>, text: Text, desertion: Desertion }
 
 // What a join has to name to be shown an ending.
 data Credentials { island: Text, face: Face, key: Text }
 
-fn Ending.credentials(self, face: Face) -> Credentials {
-  Credentials { island: @island, face, key: @keys.on(face) }
+fn Ending.credentials(self, face: Face) -> Credentials? {
+  Credentials { island: @island, face, key: try @keys.on(face) }
 }
 
-// Each ending has a row for each face.
-pub type Endings { max_count: Size = 10_000, rows: Table<Credentials, Frozen<Ending>> = Table() }
+// The face whose row stands for the ending, where each is to be met only once.
+fn Ending.first_face(self) -> Face {
+  if @keys.top is none { :under } else { :top }
+}
+
+// Each ending has a row for each of its keys.
+pub type Endings {
+  max_count: Size = 10_000,
+  count: Int = 0,
+  rows: Table<Credentials, Frozen<Ending>> = Table(),
+}
   claim every given: Credentials {
     if @rows.get(given) is some(ending) { ending.value.credentials(given.face) == given }
   }
@@ -36,7 +46,8 @@ pub fn Endings.find(self, join: Join) -> Ending? {
   claim if result is some(ending) {
     ending.island == join.island
       and join.key == ending.keys.on(join.face)
-      and @rows.get(ending.credentials(join.face))?.value == ending
+      and ending.credentials(join.face) is some(given)
+      and @rows.get(given)?.value == ending
   }
 
   ending = try @rows.get(Credentials { island: join.island, face: join.face, key: try join.key })
@@ -49,15 +60,27 @@ pub fn Endings.keep(edit self, ending: Ending) {
   }
 
   row = Frozen.of(ending)
-  for face in Face.all { @rows.put(ending.credentials(face), row) }
-  if @rows.size() <= 2 * @max_count { return }
+  for face in Face.all {
+    if ending.credentials(face) is some(given) { @rows.put(given, row) }
+  }
+
+  @count += 1
+  if @count <= @max_count { return }
 
   var kept = List<Frozen<Ending>>()
-  @rows.each((given, each) => if given.face is :top { kept.push(each) })
+  @rows.each((given, each) => if given.face == each.value.first_face() { kept.push(each) })
   loser = kept[desertion.first_to_make_way(kept.map(each => each.desertion))]
-  for face in Face.all { @rows.remove(loser.value.credentials(face)) }
+  for face in Face.all {
+    if loser.value.credentials(face) is some(given) { @rows.remove(given) }
+  }
+
+  @count -= 1
 }
 
 pub fn Endings.forget_expired(edit self, now: MonotonicTime) {
-  @rows.retain((_, ending) => not ending.desertion.has_expired(now))
+  @rows.retain((given, ending) => {
+    has_expired = ending.desertion.has_expired(now)
+    if has_expired and given.face == ending.value.first_face() { @count -= 1 }
+    not has_expired
+  })
 }

@@ -132,10 +132,9 @@ pub fn Island.ending(self, name: Str) -> Ending? {
   }
 
   if not @game.is_over() { return none }
-  (some(top), some(under)) = (@teams.top.key, @teams.under.key) else panic("two teams played")
   Ending {
     island: name,
-    keys: Both { top, under },
+    keys: Both { top: @teams.top.key, under: @teams.under.key },
     text: screen.ending(@game),
     desertion: try @desertion(),
   }
