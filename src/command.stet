@@ -1,4 +1,5 @@
 // Turns a line that a player typed into a command.
+import ./computer { Level }
 import ./face { Face }
 import ./game { round_count }
 import ./grid { Cell }
@@ -18,7 +19,14 @@ pub data Join { island: Name, face: Face, player: Name, key: Text? }
 pub type Round = Int where 1 <= it <= round_count
 
 // What a player can do once they're on an island. An order may name the round that it's meant for.
-pub type Action = order(Move, Round?) | preview(Move) | look | water | say(Text) | who
+pub type Action =
+  | order(Move, Round?)
+  | preview(Move)
+  | look
+  | water
+  | say(Text)
+  | who
+  | rival(Level)
 
 pub type Command = join(Join) | act(Action) | help | rules | quit
 
@@ -30,6 +38,7 @@ pub table Mistake | advice: Str {
   bad_cell        | "Name one column, from a1 to h8, as in: down c4"
   bad_try         | "Give an order to try, as in: try house c4"
   bad_speech      | "Say something, in printable characters."
+  bad_rival       | "Write: rival easy|hard"
 }
 
 pub fn parse(line: Str) -> Command fails Mistake {
@@ -43,6 +52,8 @@ pub fn parse(line: Str) -> Command fails Mistake {
     ["help"] => :help
     ["rules"] => :rules
     ["who"] => :act(:who)
+    ["rival", level] => :act(:rival(Level.from_name(level) else fail Mistake.bad_rival))
+    ["rival", ..] => fail Mistake.bad_rival
     ["say", ..] => :act(:say(parse_speech(line.trim()["say".size..].trim())))
     ["try", ..] => :act(:preview(parse_move(words[1..]) catch :unknown { fail Mistake.bad_try }))
     ["look"] => :act(:look)
@@ -114,5 +125,5 @@ expect parse("  SAY  Dig at C4, Zoë ") == :act(:say("Dig at C4, Zoë"))
 expect parse(each("say", "say a\rb", "say \u{1b}[2J")) fails :bad_speech
 
 test "no line can panic the parser" (start: Text, rest: Text) {
-  _ = parse("{start}{each("", "say", "try ", "up ", "join ")}{rest}") catch _ { return }
+  _ = parse("{start}{each("", "say", "try ", "up ", "join ", "rival ")}{rest}") catch _ { return }
 }

@@ -1,5 +1,6 @@
 // Chooses the computer's orders.
-import ./game { round_count }
+import ./face { Face }
+import ./game { Game, round_count }
 import ./grid { cell_count }
 import ./land { Land, empty_town }
 import ./move { Kind, Move }
@@ -8,8 +9,18 @@ import ./sketch { Sketch, Supply }
 
 pub type Level = easy | hard
 
+// The game once the computer has given its order, in the way that any team does.
+pub fn give_order(game: Game, face: Face, level: Level) -> Game {
+  require not game.is_over()
+
+  move = choose(level, game.view(face).land, game.rounds_played)
+  var ordered = copy game
+  ordered.order(face, move) catch _ { panic("it only chooses allowed orders") }
+  ordered
+}
+
 // This is given only the computer's own face and the round, so nothing else can sway it.
-pub fn choose(level: Level, land: Land, rounds_played: Size) -> Move {
+fn choose(level: Level, land: Land, rounds_played: Size) -> Move {
   match level {
     :easy => if rounds_played % 2 == 0 { greedy_order(land) } else { :pass }
     :hard => cunning_order(land, rounds_played)

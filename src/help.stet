@@ -12,6 +12,7 @@ pub const greeting: Text = """
 
 pub const commands: Text = """
   join ISLAND top|under NAME [KEY]    start a team, or join one by its key
+  rival easy|hard                     have the computer take the other face
   Your team's order for the round, which any of you can change until it's played:
     up c4, down c4                    shove a column by one step
     house c4, stair c4, cistern c4    build on a dry, empty column

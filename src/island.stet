@@ -2,6 +2,7 @@
 part secrecy
 
 import ./command { Action, Round }
+import ./computer { Level }
 import ./desertion { Desertion }
 import ./endings { Ending }
 import ./face { Both, Face }
@@ -95,7 +96,9 @@ fn to_player(player: Player, text: Str) -> Message { Message { to: :player(playe
 
 fn to_team(face: Face, text: Str) -> Message { Message { to: :team(face), text } }
 
-fn invitation(island: Str, face: Face) -> Text { "Rivals join with: join {island} {face} NAME\n" }
+fn invitation(island: Str, face: Face) -> Text {
+  "Rivals join with: join {island} {face} NAME\nOr play the computer: rival easy|hard\n"
+}
 
 pub fn Island.new(name: Str, started_by: Source, turn_time: Duration) -> Island {
   claim is_clock_right(result) and result.turn_time == turn_time
@@ -257,6 +260,7 @@ pub fn Island.act(
     :order(move, round) => @order(face, player, move, round, now)
     :preview(move) => [to_player(player, @preview(face, move))]
     :say(text) => [to_team(face, "<{player.name}> {text}\n")]
+    :rival(level) => @seat_computer(face, player, level)
     :who => [to_player(player, @roster())]
     :look => [to_player(player, screen.picture(@game, face))]
     :water => [to_player(player, screen.water_report(@game.view(face).land))]
@@ -285,12 +289,27 @@ fn Island.preview(self, face: Face, move: Move) -> Text {
 
 fn Island.roster(self) -> Text {
   var text = ""
-  for face in Face.all {
-    names = @teams.on(face).players.map(player => copy player.name)
-    text.add("The {face} team: {if names.is_empty() { "(nobody)" } else { names.join(", ") }}\n")
+  for face in Face.all { text.add("The {face} team: {members(@teams.on(face))}\n") }
+  text
+}
+
+fn members(team: Team) -> Text {
+  if team.computer is some(level) { return "the computer ({level})" }
+  if team.players.is_empty() { return "(nobody)" }
+  team.players.map(player => copy player.name).join(", ")
+}
+
+// Gives the computer the face that's opposite the player's.
+fn Island.seat_computer(edit self, face: Face, player: Player, level: Level) -> List<Message> {
+  if @teams.on(face.other()).is_founded() {
+    return [to_player(player, screen.refusal("The other face already has a team."))]
   }
 
-  text
+  @teams.on(face.other()) = Team.of_computer(level)
+  arrival = to_team(face, "The {face.other()} team has arrived. It's the computer ({level}).\n")
+  if not @game.has_ordered(face) { return [arrival] }
+  @game = computer.give_order(@game, face.other(), level)
+  [arrival] + @play_round()
 }
 
 fn Island.order(
@@ -316,6 +335,11 @@ fn Island.order(
 
   @game.order(face, move) catch refusal {
     return [to_player(player, screen.refusal(refusal.reason))]
+  }
+
+  // The computer always orders second, so it's never waiting, and no clock starts.
+  if @teams.on(face.other()).computer is some(level) {
+    @game = computer.give_order(@game, face.other(), level)
   }
 
   verb = if is_change { "changes the order to" } else { "orders" }

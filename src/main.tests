@@ -2,6 +2,7 @@
 // race can be repeated.
 import tasks
 import server/scenarios { checkpoint, close, send_sigterm, wait, write_bytes }
+import ./grid
 import ./help
 
 const no_team = "No. That face has no team. Join without a key to start one.\n"
@@ -75,6 +76,7 @@ test "a visitor who quits in round 1 frees the face, and the other team's order 
     expect receive("ann")
       == "The under team has arrived.\n"
         + "The under team has left. Rivals join with: join skye under NAME\n"
+        + "Or play the computer: rival easy|hard\n"
 
     wait(4s)
     expect receive("ann") == ""
@@ -666,6 +668,135 @@ test "however games end, a key gets just its own game's ending, on its own face,
 
       close("asker")
     }
+  })
+}
+
+// Gives each order in turn, and then passes to the end. Returns each round's reply.
+fn play_out(player: Str, orders: [Str] = []) -> List<Text> {
+  var replies = List<Text>()
+  for round in 0..20 {
+    replies.push(send(player, orders.get(round) else "pass"))
+    if replies[round].contains("The game is over.") { break }
+  }
+
+  replies
+}
+
+// What was felt in each of those rounds.
+fn tremors(replies: [Text]) -> List<Text> {
+  replies.map(reply => {
+    rest = reply.cut_text("The other side ").1 else panic("no round was played: {reply}")
+    copy rest.cut('.').0
+  })
+}
+
+// One town in an ending, as in "b2=H c2=S".
+fn town_in(ending: Str, face: Str) -> Text {
+  town = ending.cut_text("The {face} town").1 else panic("that isn't an ending: {ending}")
+  var buildings = List<Text>()
+  for row, line in town.lines()[3..11] {
+    for at, column in line.words().list()[2..10] {
+      mark = column[column.size - 1]
+      if mark.is_letter() { buildings.push("{grid.name(row * 8 + at)}={Char(mark)}") }
+    }
+  }
+
+  buildings.join(" ")
+}
+
+test "someone who's alone can play a whole game against easy" with scenarios {
+  with_server(() => {
+    expect send("ann", "join skye top ann")
+      .contains("Rivals join with: join skye under NAME\nOr play the computer: rival easy|hard\n")
+    expect send("ann", "rival easy") == "The under team has arrived. It's the computer (easy).\n"
+
+    replies = play_out("ann", ["down f3", "house f4"])
+    expect replies[0].starts_with(
+      "ann orders: down f3\n\nRound 1 is played. Your team: down f3. A rumble! The other side"
+    )
+    expect replies[0].contains(" 1 | 5   3   4   2   4   2   3   5   |")
+    expect tremors(replies)[0] == "shoves e1 down"
+    expect tremors(replies).count(felt => felt == "is quiet") == 19
+    expect town_in(replies[19], "under") == "c1=H e1=H g2=H c3=H c4=H e4=H f4=H e5=S c7=H"
+    expect replies[19].ends_with("The under team wins, 84 to 19.\n")
+    expect send("ann", "pass") == "No. The game is over.\n"
+  })
+}
+
+test "an order that's waiting is played when the computer arrives" with scenarios {
+  with_server(() => {
+    _ = join("cy", "skye under")
+    _ = send("cy", "pass")
+    expect send("cy", "RIVAL Easy").starts_with(
+      "The top team has arrived. It's the computer (easy).\n\n"
+        + "Round 1 is played. Your team: pass. A rumble! The other side shoves d7 down.\n"
+    )
+
+    ending = play_out("cy")[18]
+    expect town_in(ending, "top") == "e1=H f2=H e3=C c4=H f5=H f6=H b7=H d7=H f8=H"
+    expect ending.ends_with("The top team wins, 86 to 0.\n")
+  })
+}
+
+test "no clock runs against the computer, and it mends a pool that's drained" with scenarios {
+  scenarios.run(main, settings: ["--listen", "127.0.0.1:8090", "--turn-time", "1s"], () => {
+    _ = join("ann", "skye top")
+    _ = send("ann", "rival easy")
+    wait(3s)
+    expect receive("ann") == ""
+    expect send("ann", "look")
+      .ends_with("Round 1 of 20, top face: 0 of 0 houses supplied, score 0. Your move.\n")
+    expect send("ann", "2 pass") == "No. That order is for round 2, and this is round 1.\n"
+
+    replies = play_out("ann", ["pass", "up e1"])
+    for at, felt in tremors(replies) {
+      expect felt == if at + 1 is 1 | 3 { "shoves e1 down" } else { "is quiet" }
+    }
+
+    expect replies[19].ends_with("The under team wins, 70 to 0.\n")
+  })
+}
+
+const face_is_taken = "No. The other face already has a team.\n"
+const computers_face = "No. The computer plays that face.\n"
+
+test "the computer takes only a face that has no team, and inherits no order" with scenarios {
+  with_server(() => {
+    expect send("ann", "rival easy") == help.greeting + "No. First: join ISLAND top|under NAME\n"
+    _ = join("ann", "skye top")
+    for line in ["rival", "rival medium", "rival easy now"] {
+      expect send("ann", line) == "No. Write: rival easy|hard\n"
+    }
+
+    _ = join("sam", "skye under")
+    _ = receive("ann")
+    expect send("ann", "rival hard") == face_is_taken
+    expect receive("sam") == ""
+
+    _ = send("sam", "down a1\nquit")
+    _ = receive("ann")
+    expect send("ann", "rival easy") == "The under team has arrived. It's the computer (easy).\n"
+    expect send("ann", "rival hard") == face_is_taken
+    expect send("ann", "pass").contains(" 1 | 5 ")
+  })
+}
+
+test "nobody can join the computer, which goes when the people leave in round 1" with scenarios {
+  with_server(() => {
+    key = join("bo", "skye top", join("ann", "skye top"))
+    _ = receive("ann")
+    arrival = "The under team has arrived. It's the computer (hard).\n"
+    expect send("bo", "rival hard") == arrival and receive("ann") == arrival
+    expect send("ann", "who") == "The top team: ann, bo\nThe under team: the computer (hard)\n"
+
+    _ = receive("cy")
+    for offered in ["", key, "abc"] {
+      expect send("cy", "join skye under cy {offered}") == computers_face
+    }
+
+    for player in ["ann", "bo"] { _ = send(player, "quit") }
+    _ = join("cy", "skye under")
+    expect send("cy", "who") == "The top team: (nobody)\nThe under team: cy\n"
   })
 }
 

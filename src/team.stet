@@ -1,5 +1,6 @@
-// The players on one face, and the key that lets a player join them.
+// The players on one face, and the key that lets a player join them. Or else the computer.
 import sha256
+import ./computer { Level }
 
 pub const max_players = 16
 
@@ -13,11 +14,13 @@ pub type Team {
   pub readonly key: Text? = none,
   pub readonly founded_by: Source? = none,
   pub readonly players: List<Player> = [],
+  pub readonly computer: Level? = none,
 }
   claim @players.size <= max_players
 
 pub table JoinRefusal | reason: Str {
   key_needed          | "That face has a team. Ask one of them for its key, and add it after your name."
+  computers_face      | "The computer plays that face."
   no_team             | "That face has no team. Join without a key to start one."
   wrong_key           | "That isn't the key of a team on that face."
   team_is_full        | "That team is full."
@@ -25,7 +28,9 @@ pub table JoinRefusal | reason: Str {
 
 pub fn Team.new() -> Team { Team {} }
 
-pub fn Team.is_founded(self) -> Bool { @key is not none }
+pub fn Team.of_computer(level: Level) -> Team { Team { computer: level } }
+
+pub fn Team.is_founded(self) -> Bool { @key is not none or @computer is not none }
 
 pub spec fn Team.has_key(self, key: [u8]) -> Bool { @key is some(own) and own.bytes == key }
 
@@ -56,6 +61,7 @@ pub fn Team.admit(edit self, player: Player, offered: Str?, fresh_key: Str) -> T
   claim if succeeds { @key == result and @players == old @players + [player] }
   claim if fails { identical(self, old self) }
 
+  if @computer is not none { fail JoinRefusal.computers_face }
   if @key is some(key) {
     text = offered else fail JoinRefusal.key_needed
     if not sha256.constant_time_eq(text, key) { fail JoinRefusal.wrong_key }
