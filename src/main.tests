@@ -800,6 +800,100 @@ test "nobody can join the computer, which goes when the people leave in round 1"
   })
 }
 
+// Ann plays hard and leaves. Returns what she felt, and the computer's town and score.
+fn hards_game(orders: [Str]) -> (List<Text>, Text, Text) {
+  _ = send("ann", "join skye top ann\nrival hard")
+  replies = play_out("ann", orders)
+  close("ann")
+
+  [.., winner, _, _, high, _, low] =
+    replies[19].trim_suffix(".\n").words().list() else panic("there's no verdict")
+  (tremors(replies), town_in(replies[19], "under"), if winner == "under" { high } else { low })
+}
+
+test "hard plays the same, whatever we build, say or have waiting" with scenarios {
+  with_server(() => {
+    idle = hards_game(["down f3"])
+    houses = "f4 e3 g3 f2 f5 a1 a2 a3".words().map(column => "say {column}\nhouse {column}")
+    orders: List<Str> = ["down f3"] + houses.map(order => order[..])
+    expect hards_game(orders) == idle
+
+    _ = send("ann", "join skye top ann\nup a1")
+    expect tremors([send("ann", "rival hard")]) == idle.0[..1]
+  })
+}
+
+test "a game against the computer waits for its people, and keeps its ending for their key"
+    with scenarios {
+  with_server(() => {
+    key = join("ann", "skye top")
+    _ = send("ann", "rival easy\ndown f3\nhouse f4\npass\npass\npass")
+    close("ann")
+    expect send("sam", "join skye top sam").contains("No. That face has a team. Ask one of them")
+    expect send("sam", "join skye under sam") == computers_face
+
+    wait(59m)
+    expect send("ann", "join skye top ann {key}")
+      .ends_with("Round 6 of 20, top face: 1 of 1 house supplied, score 4. Your move.\n")
+    _ = play_out("ann")
+    ending = send("ann", "look\nquit")
+    expect ending.ends_with("The under team wins, 84 to 19.\n")
+
+    expect send("late", "join skye top ann {key}")
+      == "{help.greeting}That game has ended.\n{ending}"
+    expect send("late", "join skye under ann {key}") == no_team
+  })
+}
+
+test "the computer doesn't keep a deserted game past its hour" with scenarios {
+  with_server(() => {
+    _ = send("ann", "join skye top ann\nrival hard\npass\nquit")
+    wait(61m)
+    expect send("cy", "join skye under cy").contains("Round 1 of 20")
+  })
+}
+
+test "an earlier game's key gets its ending, though the computer has that face now" with scenarios {
+  with_server(() => {
+    _ = join("ann", "skye top")
+    key = join("cy", "skye under")
+    for _ in 0..20 {
+      for player in ["ann", "cy"] { _ = send(player, "pass") }
+    }
+
+    for player in ["ann", "cy"] { _ = send(player, "quit") }
+    _ = send("eve", "join skye top eve\nrival easy")
+    reply = send("late", "join skye under cy {key}")
+    expect reply.contains("That game has ended.") and reply.ends_with("It's a draw, at 0 each.\n")
+    expect receive("eve") == ""
+  })
+}
+
+test "of two calls for the computer and a join at once, only one gets the face" with scenarios {
+  with_server(() => {
+    _ = join("bo", "skye top", join("ann", "skye top"))
+    lines = [("ann", "rival easy"), ("bo", "rival hard"), ("cy", "join skye under cy")]
+    replies = simulate(only: [], () => tasks.map(lines, ((player, line)) => send(player, line)))
+    expect replies.count(reply => reply.contains("No. ")) == 2
+
+    winner = replies.find_where(reply => not reply.contains("No. ")) else panic("all were refused")
+    team = ["the computer (easy)", "the computer (hard)", "cy"][winner]
+    _ = receive("ann")
+    expect send("ann", "who") == "The top team: ann, bo\nThe under team: {team}\n"
+  })
+}
+
+test "when teammates order as the computer arrives, their round is played once" with scenarios {
+  with_server(() => {
+    _ = join("di", "skye top", join("bo", "skye top", join("ann", "skye top")))
+    lines = [("ann", "1 down f3"), ("bo", "1 down f3"), ("di", "rival easy")]
+    _ = simulate(only: [], () => tasks.map(lines, ((player, line)) => send(player, line)))
+    _ = receive("ann")
+    map = send("ann", "look")
+    expect map.contains("3~") and map.contains("Round 2 of 20") and map.ends_with("Your move.\n")
+  })
+}
+
 test "a typo keeps the connection open, and an overlong line closes it" with scenarios {
   with_server(() => {
     expect send("ann", "jion").contains("No. That isn't a command.")

@@ -70,6 +70,21 @@ test "a game doesn't count against an address whose team left it in round 1" {
   expect state.islands.keys().sorted() == ["flood-2", "skye"]
 }
 
+test "a deserted game against the computer counts against its people's address" {
+  var state = State { turn_time: 3m, max_deserted: 2 }, tx = Tx.for_test()
+  state.abandon_game("paused", 1)
+  visitor = state.arrive("skye", :top, 1)
+  seat = state.arrive("skye", :under, 9)
+  state.leave(edit tx, visitor)
+  state.act(edit tx, seat, :rival(:easy))
+  state.act(edit tx, seat, :order(:pass, none))
+  state.leave(edit tx, seat)
+
+  _ = tasks.sleep(1s)
+  state.abandon_game("later", 9)
+  expect state.islands.keys().sorted() == ["later", "paused"]
+}
+
 test "islands that are in use don't keep a new one out, or push a deserted game out" {
   var state = State { turn_time: 3m, max_deserted: 3 }
   state.abandon_game("paused")
