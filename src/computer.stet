@@ -13,14 +13,36 @@ pub type Level = easy | hard
 pub fn give_order(game: Game, face: Face, level: Level) -> Game {
   require not game.is_over()
 
+  // It always finds an order that the rules allow, and changes nothing else.
+  claim never panics
+  claim terminates
+  claim result.view(face).order is some(given) and game.refusal(face, given) is none
+  claim result.without_order(face) == game.without_order(face)
+
   move = choose(level, game.view(face).land, game.rounds_played)
   var ordered = copy game
   ordered.order(face, move) catch _ { panic("it only chooses allowed orders") }
   ordered
 }
 
+// The other team's town, its score, and whether and what it has ordered make no difference.
+pub proof fn plays_fair(a: Game, b: Game, face: Face, level: Level) {
+  require not a.is_over()
+  require game.differ_only_in_secrets(
+    a.without_order(face.other()),
+    b.without_order(face.other()),
+    face,
+  )
+
+  claim give_order(a, face, level).view(face).order == give_order(b, face, level).view(face).order
+
+  prove a.view(face).land == b.view(face).land
+}
+
 // This is given only the computer's own face and the round, so nothing else can sway it.
 fn choose(level: Level, land: Land, rounds_played: Size) -> Move {
+  claim result.refusal_on(land) is none
+
   match level {
     :easy => if rounds_played % 2 == 0 { greedy_order(land) } else { :pass }
     :hard => cunning_order(land, rounds_played)

@@ -25,16 +25,42 @@ pub type Island {
     @teams.top.players.is_empty() and @teams.under.players.is_empty()
   }
 
-  // Until a round is played, a face that nobody is on is as if nobody had ever been on it.
+  // Until a round is played, a face with no player or computer is as if nobody had ever been on it.
   claim every face: Face {
-    if @game.rounds_played == 0 and @teams.on(face).players.is_empty() { @teams.on(face) == Team() }
+    team = @teams.on(face)
+    if @game.rounds_played == 0 and team.players.is_empty() and team.computer is none {
+      team == Team()
+    }
   }
 
-  // Only an order, a timeout or a team's leaving changes the game.
-  claim every method except [act, order, time_out, play_round, remove] { @game == old @game }
+  // The computer never takes a face that has a team.
+  claim every method {
+    every face: Face {
+      if (old @teams).on(face).is_founded() and @teams.on(face).computer is not none {
+        @teams.on(face) == (old @teams).on(face)
+      }
+    }
+  }
+
+  // It keeps its face and level. `remove` says that it leaves the opposite face alone.
+  claim every method except [remove] {
+    every face: Face {
+      if (old @teams).on(face).computer is some(level) { @teams.on(face).computer == level }
+    }
+  }
+
+  // Only an order, the computer's arrival, a timeout or a team's leaving changes the game.
+  claim every method except [act, order, seat_computer, time_out, play_round, remove] {
+    @game == old @game
+  }
 
   claim every method {
     if is_clock_right(old self) { is_clock_right(self) }
+  }
+
+  // `act` says the same, of a face that has a key.
+  claim every method except [act, order] {
+    if only_people_wait(old self) { only_people_wait(self) }
   }
 
   // Nothing buys a team more time, or takes any away. `remove` says when it stops a clock.
@@ -72,6 +98,22 @@ spec fn keeps_rival_waiting(island: Island, face: Face) -> Bool {
   island.teams.on(face).is_founded() and island.game.has_ordered(face.other())
 }
 
+// No order is ever left waiting by the computer, or for it.
+spec fn only_people_wait(island: Island) -> Bool {
+  every face: Face {
+    if island.game.has_ordered(face) {
+      island.teams.on(face).key is not none and island.teams.on(face.other()).computer is none
+    }
+  }
+}
+
+pub proof fn the_computer_hurries_nobody(island: Island, face: Face) {
+  require is_clock_right(island), only_people_wait(island)
+  require island.teams.on(face.other()).computer is not none
+
+  claim island.deadline is none and not island.game.view(face).has_rival_ordered
+}
+
 // A clock that starts gives its team the whole turn time.
 spec fn gives_full_time(before: Island, after: Island, now: MonotonicTime) -> Bool {
   after.turn_time == before.turn_time
@@ -101,7 +143,7 @@ fn invitation(island: Str, face: Face) -> Text {
 }
 
 pub fn Island.new(name: Str, started_by: Source, turn_time: Duration) -> Island {
-  claim is_clock_right(result) and result.turn_time == turn_time
+  claim is_clock_right(result) and only_people_wait(result) and result.turn_time == turn_time
   claim every face: Face { result.teams.on(face) == Team() }
   claim result.game == Game(terrain.generate(name))
 
@@ -226,6 +268,9 @@ pub fn Island.act(
   now: MonotonicTime,
 ) -> List<Message> {
   claim gives_full_time(old self, self, now)
+  claim if only_people_wait(old self) and (old @teams).on(face).key is not none {
+    only_people_wait(self)
+  }
 
   // Once a team's time is up, nothing that it does changes the game.
   claim if old @deadline is some(deadline) and now >= deadline {
@@ -237,23 +282,62 @@ pub fn Island.act(
     identical(self, old self) and result is [message] and message.to == :player(player.id)
   }
 
+  // The computer comes exactly when it's asked to a face that has no team.
+  spec rival = (old @teams).on(face.other())
+  claim @teams.on(face) == (old @teams).on(face)
+  claim @teams.on(face.other())
+    == if action is :rival(level) and not rival.is_founded() {
+      Team.of_computer(level)
+    } else {
+      rival
+    }
+
   // Only an order that's accepted changes the game. If the rival's is waiting, one round is played.
+  // The computer answers an order at once, or else when it arrives.
   claim if action is :order(move, round) and (old self).accepts(face, move, round, now) {
     ordered = with_order(old @game, face, move)
-    @game == if (old @game).has_ordered(face.other()) { ordered.after_round() } else { ordered }
+    if rival.computer is some(level) {
+      @game == computer.give_order(ordered, face.other(), level).after_round()
+    } else {
+      @game == if (old @game).has_ordered(face.other()) { ordered.after_round() } else { ordered }
+    }
+  } else if action is :rival(level) and not rival.is_founded() and (old @game).has_ordered(face) {
+    @game == computer.give_order(old @game, face.other(), level).after_round()
   } else {
     @game == old @game
   }
 
   // An accepted order stops the clock if it plays the round, and otherwise starts a rival's.
   claim if action is :order(move, round) and (old self).accepts(face, move, round, now) {
-    if (old @game).has_ordered(face.other()) {
+    if (old @game).has_ordered(face.other()) or rival.computer is not none {
       @deadline is none
-    } else if old @deadline is none and (old @teams).on(face.other()).is_founded() {
+    } else if old @deadline is none and rival.is_founded() {
       @deadline == now + @turn_time
     } else {
       @deadline == old @deadline
     }
+  }
+
+  // It's echoed to its team. Then comes the round's news, or else word of a clock that has started.
+  claim if action is :order(move, round) and (old self).accepts(face, move, round, now) {
+    is_change = (old @game).has_ordered(face)
+    echoed = echo(face, player, move, is_change)
+    echo(face, player, move, is_change) returns _
+      and if (old @game).has_ordered(face.other()) or rival.computer is not none {
+        round_report(@game, :top) returns _
+          and round_report(@game, :under) returns _
+          and result == [echoed, round_report(@game, :top), round_report(@game, :under)]
+      } else if old @deadline is none and rival.is_founded() {
+        result == [echoed, time_warning(face.other(), @turn_time)]
+      } else {
+        result == [echoed]
+      }
+  }
+
+  // The computer's arrival starts no clock.
+  claim if action is :rival(_) {
+    is_played = not rival.is_founded() and (old @game).has_ordered(face)
+    @deadline == if is_played { none } else { old @deadline }
   }
 
   match action {
@@ -342,10 +426,15 @@ fn Island.order(
     @game = computer.give_order(@game, face.other(), level)
   }
 
-  verb = if is_change { "changes the order to" } else { "orders" }
-  echo = to_team(face, "{player.name} {verb}: {screen.move_text(move)}\n")
-  [echo]
+  [echo(face, player, move, is_change)]
     + if @game.has_ordered(face.other()) { @play_round() } else { @start_clock(face.other(), now) }
+}
+
+fn echo(face: Face, player: Player, move: Move, is_change: Bool) -> Message {
+  claim result.to == :team(face)
+
+  verb = if is_change { "changes the order to" } else { "orders" }
+  to_team(face, "{player.name} {verb}: {screen.move_text(move)}\n")
 }
 
 // A team's time runs from when it's there and its rival has ordered, so that a team that's losing
@@ -354,7 +443,11 @@ fn Island.start_clock(edit self, face: Face, now: MonotonicTime) -> List<Message
   is_awaited = @teams.on(face).is_founded() and @game.has_ordered(face.other())
   if not is_awaited or @deadline is not none { return [] }
   @deadline = now + @turn_time
-  [to_team(face, "The other team has given its order. You have {@turn_time} to give yours.\n")]
+  [time_warning(face, @turn_time)]
+}
+
+fn time_warning(face: Face, turn_time: Duration) -> Message {
+  to_team(face, "The other team has given its order. You have {turn_time} to give yours.\n")
 }
 
 pub fn Island.is_overdue(self, now: MonotonicTime) -> Bool {
@@ -377,7 +470,11 @@ pub fn Island.time_out(edit self) -> List<Message> {
 fn Island.play_round(edit self) -> List<Message> {
   @game = @game.after_round()
   @deadline = none
-  Face.all.map(
-    face => to_team(face, screen.round_news(@game.view(face)) + screen.picture(@game, face))
-  )
+  [round_report(@game, :top), round_report(@game, :under)]
+}
+
+fn round_report(game: Game, face: Face) -> Message {
+  claim result.to == :team(face)
+
+  to_team(face, screen.round_news(game.view(face)) + screen.picture(game, face))
 }

@@ -12,6 +12,7 @@ spec fn look_alike(a: Island, b: Island, face: Face) -> Bool {
     and a.teams.on(face) == b.teams.on(face)
     and rival_a.players == rival_b.players
     and rival_a.is_founded() == rival_b.is_founded()
+    and rival_a.computer == rival_b.computer
     and a.turn_time == b.turn_time
     and a.deadline == b.deadline
     and a.deserted_at == b.deserted_at
@@ -71,7 +72,7 @@ pub fn leaving_keeps_secrets(
 }
 
 // An order is accepted on each island. If it's the rival's, it needn't be the same one. Naming its
-// round makes no difference to anyone.
+// round makes no difference to anyone. The next function covers an order against the computer.
 pub fn an_order_keeps_secrets(
   edit a: Island,
   edit b: Island,
@@ -85,6 +86,7 @@ pub fn an_order_keeps_secrets(
   now: MonotonicTime,
 ) -> ProofOnly<Bool> fails nothing {
   proved require look_alike(a, b, listener.face)
+  proved require a.teams.on(mover.other()).computer is none
   proved require a.accepts(mover, in_a, round_in_a, now) and b.accepts(mover, in_b, round_in_b, now)
   proved require if mover == listener.face { in_a == in_b } else { player.id != listener.id }
 
@@ -100,8 +102,11 @@ pub fn an_order_keeps_secrets(
   spec plays = a.game.has_ordered(mover.other())
   prove plays == b.game.has_ordered(mover.other())
   prove game.differ_only_in_secrets(ordered_a, ordered_b, listener.face)
+  prove a.game.has_ordered(mover) == b.game.has_ordered(mover)
   sent_a = a.act(mover, player, :order(in_a, round_in_a), now)
   sent_b = b.act(mover, player, :order(in_b, round_in_b), now)
+  prove if mover == listener.face { sent_a[0] == sent_b[0] }
+  prove sent_a[0].to == :team(mover) and sent_b[0].to == :team(mover)
   proof if plays {
     game.secrets_outlast_a_round(ordered_a, ordered_b, listener.face)
     prove identical(a.game, ordered_a.after_round())
@@ -117,13 +122,133 @@ pub fn an_order_keeps_secrets(
   // The messages differ by whether the round is played, and by whose order it is.
   prove a.game.is_over() or listener.hears_the_same(sent_a, sent_b) by {
     cases plays
-    cases mover == listener.face
+    cases listener.face
   }
 
   proof_only(
     look_alike(a, b, listener.face)
       and (a.game.is_over() or listener.hears_the_same(sent_a, sent_b))
   )
+}
+
+// The computer answers such an order. The listener may be on either face, so neither town is given
+// away. If it's on the computer's, the computer gives the same order on both islands.
+pub fn the_computers_answer_keeps_secrets(
+  edit a: Island,
+  edit b: Island,
+  listener: Listener,
+  mover: Face,
+  player: Player,
+  level: Level,
+  in_a: Move,
+  in_b: Move,
+  round_in_a: Round?,
+  round_in_b: Round?,
+  now: MonotonicTime,
+) -> ProofOnly<Bool> fails nothing {
+  proved require look_alike(a, b, listener.face)
+  proved require a.teams.on(mover.other()).computer == level
+  proved require a.accepts(mover, in_a, round_in_a, now) and b.accepts(mover, in_b, round_in_b, now)
+  proved require if mover == listener.face {
+    in_a == in_b
+      and computer_feels_the_same(
+        with_order(a.game, mover, in_a),
+        with_order(b.game, mover, in_b),
+        mover.other(),
+        level,
+      )
+  } else {
+    player.id != listener.id and game.is_same_shove(in_a, in_b)
+  }
+
+  claim result
+
+  ordered_a = with_order(a.game, mover, in_a) catch _ { return proof_only(false) }
+  ordered_b = with_order(b.game, mover, in_b) catch _ { return proof_only(false) }
+  _ = secrets_outlast_an_answer(ordered_a, ordered_b, listener.face, mover.other(), level)
+  prove a.game.has_ordered(mover) == b.game.has_ordered(mover)
+  sent_a = a.act(mover, player, :order(in_a, round_in_a), now)
+  sent_b = b.act(mover, player, :order(in_b, round_in_b), now)
+  prove if mover == listener.face { sent_a[0] == sent_b[0] }
+  prove sent_a[0].to == :team(mover) and sent_b[0].to == :team(mover)
+  prove look_alike(a, b, listener.face)
+  proof game.secrets_are_not_seen(a.game, b.game, listener.face, :pass)
+  prove sent_a[1] == round_report(a.game, :top) and sent_a[2] == round_report(a.game, :under)
+  prove sent_b[1] == round_report(b.game, :top) and sent_b[2] == round_report(b.game, :under)
+  prove a.game.is_over()
+    or round_report(a.game, listener.face) == round_report(b.game, listener.face)
+  prove a.game.is_over() or listener.hears_the_same(sent_a, sent_b) by { cases listener.face }
+  proof_only(
+    look_alike(a, b, listener.face)
+      and (a.game.is_over() or listener.hears_the_same(sent_a, sent_b))
+  )
+}
+
+// The computer takes the face opposite `asker`, and answers any order that's waiting.
+pub fn the_computers_arrival_keeps_secrets(
+  edit a: Island,
+  edit b: Island,
+  listener: Listener,
+  asker: Face,
+  player: Player,
+  level: Level,
+  now: MonotonicTime,
+) -> ProofOnly<Bool> fails nothing {
+  proved require look_alike(a, b, listener.face)
+  proved require not a.teams.on(asker.other()).is_founded()
+  proved require if a.game.has_ordered(asker) {
+    if asker == listener.face {
+      computer_feels_the_same(a.game, b.game, asker.other(), level)
+    } else {
+      game.will_feel_the_same(a.game, b.game, asker)
+    }
+  }
+
+  claim result
+
+  if a.game.has_ordered(asker) {
+    _ = secrets_outlast_an_answer(a.game, b.game, listener.face, asker.other(), level)
+  }
+
+  sent_a = a.act(asker, player, :rival(level), now)
+  sent_b = b.act(asker, player, :rival(level), now)
+  prove look_alike(a, b, listener.face)
+  proof game.secrets_are_not_seen(a.game, b.game, listener.face, :pass)
+  proof_only(
+    look_alike(a, b, listener.face)
+      and (a.game.is_over() or listener.hears_the_same(sent_a, sent_b))
+  )
+}
+
+// The computer's shove is felt, as anyone's is, and so it's no secret.
+fn computer_feels_the_same(a: Game, b: Game, face: Face, level: Level) -> Bool {
+  computer.give_order(a, face, level).view(face).order?.as_shove()
+    == computer.give_order(b, face, level).view(face).order?.as_shove()
+}
+
+// Returns both games after the computer has ordered and the round is played.
+fn secrets_outlast_an_answer(
+  a: Game,
+  b: Game,
+  face: Face,
+  computer_face: Face,
+  level: Level,
+) -> (Game, Game) {
+  proved require game.differ_only_in_secrets(a, b, face), not a.is_over()
+  proved require if computer_face == face {
+    game.will_feel_the_same(a, b, face.other())
+  } else {
+    computer_feels_the_same(a, b, computer_face, level)
+  }
+
+  claim result.0 == computer.give_order(a, computer_face, level).after_round()
+  claim result.1 == computer.give_order(b, computer_face, level).after_round()
+  claim game.differ_only_in_secrets(result.0, result.1, face)
+
+  answered_a = computer.give_order(a, computer_face, level)
+  answered_b = computer.give_order(b, computer_face, level)
+  proof game.secrets_outlast_a_round(answered_a, answered_b, face)
+  (answered_a.after_round(), answered_b.after_round())
 }
 
 // The listener or a teammate does anything else, such as looking, or having an order refused.
@@ -137,6 +262,7 @@ pub fn other_own_actions_keep_secrets(
 ) -> ProofOnly<Bool> fails nothing {
   proved require look_alike(a, b, listener.face)
   proved require if action is :order(move, round) { not a.accepts(listener.face, move, round, now) }
+  proved require if action is :rival(_) { a.teams.on(listener.face.other()).is_founded() }
 
   claim result
 
@@ -159,6 +285,7 @@ pub fn other_rival_actions_are_silent(
   now: MonotonicTime,
 ) -> ProofOnly<Bool> fails nothing {
   proved require player.id != listener.id
+  proved require if action is :rival(_) { island.teams.on(listener.face).is_founded() }
   proved require if action is :order(move, round) {
     not island.accepts(listener.face.other(), move, round, now)
   }

@@ -33,8 +33,12 @@ fn beside(columns: Columns) -> Columns {
     | ((columns & ~left_edge) >> 1)
 }
 
+fn up_to(layers: Layers, height: Int) -> Columns {
+  if height < 0 { 0 } else { layers[min(height, thickness)] }
+}
+
 fn between(layers: Layers, low: Int, high: Int) -> Columns {
-  layers[min(high, thickness)] & ~(if low > 0 { layers[low - 1] } else { 0 })
+  up_to(layers, high) & ~up_to(layers, low - 1)
 }
 
 // The ground, and the rain that stands on it.
@@ -44,7 +48,8 @@ data Relief { ground: Layers, surface: Layers, pools: Columns }
 fn Relief.new(ground: Layers) -> Relief {
   var surface = copy ground, drained: Columns = 0, pools: Columns = 0
   for height, low in ground {
-    loop {
+    // Each pass but the last drains at least one more column.
+    for _ in 0..cell_count {
       wider = (drained | beside(drained) | edge) & low
       if wider == drained { break }
       drained = wider
@@ -59,9 +64,11 @@ fn Relief.new(ground: Layers) -> Relief {
 
 fn Relief.after(self, shove: Shove) -> Relief {
   column = only(shove.cell)
-  height = @ground.count(layer => (layer & column) == 0)
   var ground = copy @ground
-  ground[min(height, height + shove.direction.step)] ^= column
+  for height, low in @ground {
+    ground[height] = (low & ~column) | (up_to(@ground, height - shove.direction.step) & column)
+  }
+
   Relief(ground)
 }
 
@@ -100,8 +107,10 @@ pub fn Sketch.with_order(self, move: Move) -> Sketch {
   }
 }
 
+type Count = Int where 0 <= it <= cell_count
+
 // How many houses are supplied, and on how many empty, dry columns a new one would be.
-pub data Supply { houses: Int, sites: Int }
+pub data Supply { houses: Count, sites: Count }
 
 pub fn Sketch.supply(self) -> Supply {
   pools = @relief.pools

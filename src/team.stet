@@ -17,6 +17,10 @@ pub type Team {
   pub readonly computer: Level? = none,
 }
   claim @players.size <= max_players
+  claim if @key is none { @players.is_empty() }
+
+  // Nobody is ever on the computer's face, and it has no key.
+  claim if @computer is not none { @players.is_empty() and @key is none }
 
 pub table JoinRefusal | reason: Str {
   key_needed          | "That face has a team. Ask one of them for its key, and add it after your name."
@@ -36,6 +40,7 @@ pub spec fn Team.has_key(self, key: [u8]) -> Bool { @key is some(own) and own.by
 
 // Why a player who offers this key is turned away, if they are.
 pub spec fn Team.refusal(self, offered: Text?) -> JoinRefusal? {
+  if @computer is not none { return :computers_face }
   match offered {
     none if @is_founded() => :key_needed
     some(_) if not @is_founded() => :no_team
@@ -55,7 +60,10 @@ pub fn Team.admit(edit self, player: Player, offered: Str?, fresh_key: Str) -> T
   }
 
   // A face with no team takes anyone who offers no key.
-  claim if old @key is none and (old @players).size < max_players { succeeds == (offered is none) }
+  claim if not (old self).is_founded() and (old @players).size < max_players {
+    succeeds == (offered is none)
+  }
+
   claim if old @key is none and succeeds { result == fresh_key }
 
   claim if succeeds { @key == result and @players == old @players + [player] }
