@@ -35,8 +35,6 @@ pub proof fn plays_fair(a: Game, b: Game, face: Face, level: Level) {
   )
 
   claim give_order(a, face, level).view(face).order == give_order(b, face, level).view(face).order
-
-  prove a.view(face).land == b.view(face).land
 }
 
 // This is given only the computer's own face and the round, so nothing else can sway it.

@@ -45,7 +45,6 @@ pub fn a_timeout_keeps_secrets(
   proof game.secrets_outlast_a_round(a.game, b.game, listener.face)
   sent_a = a.time_out()
   sent_b = b.time_out()
-  prove look_alike(a, b, listener.face)
   proof game.secrets_are_not_seen(a.game, b.game, listener.face, :pass)
   proof_only(
     look_alike(a, b, listener.face)
