@@ -8,7 +8,19 @@ way the rock moves. This is the server, which players reach with any line-by-lin
     tmp/main --listen 127.0.0.1:9000
 
 ## A first game
-Connect twice, as with `nc 127.0.0.1 9000`, and type these in turn:
+Connect, as with `nc 127.0.0.1 9000`, and type these to play the computer:
+
+    join skye top ann
+    rival easy
+    down f3
+    house f4
+
+You've dug a pool and built beside it. In round 1 you felt e1 go down, which was the computer damming
+a pool of its own. If you only pass from here, it wins 84 to 19, so keep building. The same island
+name, face, level and shoves always bring the same orders from it, so pick a new name for a new
+challenge.
+
+To play between people, connect twice to a fresh server, and type these in turn:
 
 | Ann                 | Cy                   |
 |---------------------|----------------------|
@@ -51,10 +63,23 @@ Cy saw f3 rise. If he guesses why, `down f3` fills in her pool.
 - **A cistern** fills to 3 when it rains, if it's in or beside a pool. Otherwise it loses 1.
 - **Secrets.** You feel the other team's shoves, but see its town and score only at the end.
 
+## The computer
+It takes a face that has no team, for the whole game, and nobody can join it. It knows only what a
+team there would. Each round is played as soon as you order, and no clock runs. It doesn't keep an
+island in use once you've left.
+
+- **Easy** passes in even rounds. In odd rounds it gives the allowed order that, as `try` would show
+  it, leaves the most houses supplied. Of those, it takes the one that leaves the most empty, dry
+  columns where one more house would be supplied. Remaining ties go to `pass`, `house`, `stair`,
+  `cistern`, `down` and `up`, in that order, and then to the first column of a1, b1, … h1, a2, … h8.
+- **Hard** plays in every round. It works out your pools from its own rock, guesses how many houses
+  they supply, and spoils them when that's worth more than building.
+
 ## Commands
 | Type | To |
 |-|-|
 | `join ISLAND top\|under NAME [KEY]` | Join a face. Its first player is given a key, which teammates need, and which gets you back into a game that's under way if you're cut off |
+| `rival easy\|hard` | Have the computer take the other face, if it has no team |
 | `up c4`, `down c4` | Order a shove of one step |
 | `house c4`, `stair c4`, `cistern c4` | Order a building, on a dry and empty column |
 | `pass` | Order nothing |
@@ -100,16 +125,23 @@ Games are kept only in memory, and the connection isn't encrypted.
 **Proved of the server:**
 - Until the end, no message from an island to a team depends on the other team's buildings, score,
   waiting order, talk or key. That covers joining, leaving, orders, refusals, timeouts, `try`,
-  `look`, `water`, `say` and `who`, and no other code looks at a town before the end.
+  `look`, `water`, `say`, `who` and `rival`, and no other code looks at a town before the end. The
+  computer's town is as secret as anyone's: only its shoves are felt.
 - A message is queued only for the player that it names, or for the team that it names on its own
   island.
-- A team's key is 16 random bytes, and doesn't change while the team lasts. A face that has a team
+- A team's key is 16 random bytes, and doesn't change while the team lasts. A face that has a key
   admits exactly those who give its key while there's room. A player's seat is on the face that
   admitted them, and they keep it until they leave. Nothing on other islands gets a join refused.
 - A team whose last player leaves in round 1 leaves no key, order or clock behind, and the other team
   keeps its key and order. Any other team lasts as long as its island. A face with no team admits
   nobody who gives a key.
-- Apart from that, while an island lasts, only an accepted order or a timeout changes its game.
+- Apart from that, while an island lasts, only an accepted order, a timeout, or the computer's
+  arrival while an order waits changes its game.
+- The computer comes exactly when it's asked to a face that has no team. That face then has no key,
+  and admits nobody.
+- The computer always finds an allowed order, and its round is played at once, by the same rules as
+  any other. No clock runs, and it never has an order waiting. Its order doesn't depend on the other
+  team's buildings, score or talk, or on whether or what that team has ordered.
 - A round is played as soon as both teams have ordered. A clock runs exactly while a round waits for
   a face that has a team. It starts with the whole turn time, and nothing moves it. Once it has run
   out, the late team's orders change nothing until the round is played, and that's the team that's
@@ -128,6 +160,10 @@ the change that it's in.
   scores differently, and compare every byte that the other team is sent.
 - Reading commands, the drawing of maps, the words that report a shove, previews, the ending, and
   that `water` shows a shortest walk.
+- Which order the computer picks. Easy is compared with its rule, worked out by `try`. From each
+  face, over the islands `b0` to `b39`, hard has to average 120 against a team that passes, and win 24
+  games against one that follows easy's rule in every round. It averages 164, and wins 33 or more.
+- That answers take under a quarter of a second while 20 teams play the computer.
 - That an order that names the current round is reported in the same words as one that doesn't.
 - That a round is timed out when its clock runs out, and that `--turn-time` sets the clock.
 - That every finished game's ending is kept, found by its keys, and sent to the one who asked.
