@@ -28,7 +28,7 @@
 - A round is played up to a second after its time runs out. Meanwhile the late team's orders are
   refused.
 - A team can order before it has a rival. No clock runs until a rival team of people arrives.
-- Easy counts a column as a site if a house on it would be supplied, even if that cuts another off.
+- To break a tie, easy counts a column where a house would be supplied even if it cut another off.
 - `who` names the players on both faces.
 - When the last player leaves, a game that's under way is kept for an hour. One that has had no
   round played is forgotten at once. The computer doesn't count as a player.

@@ -141,7 +141,7 @@ Games are kept only in memory, and the connection isn't encrypted.
   and admits nobody.
 - The computer always finds an allowed order, and its round is played at once, by the same rules as
   any other. No clock runs, and it never has an order waiting. Its order doesn't depend on the other
-  team's buildings, score or talk, or on whether or what that team has ordered.
+  team's buildings, score or talk, or on any order that it has waiting.
 - A round is played as soon as both teams have ordered. A clock runs exactly while a round waits for
   a face that has a team. It starts with the whole turn time, and nothing moves it. Once it has run
   out, the late team's orders change nothing until the round is played, and that's the team that's
