@@ -1,5 +1,12 @@
 # Notes
 
+## Open question
+- Should `log` show the other team's builds while the game is on? Its ticket asks for both teams'
+  orders at any time, but SPEC.md and rules 4 and 11 keep a town secret until the end, so they win.
+  Until then the log has `They: quiet.` for each round in which the other team didn't shove. That
+  includes a pass, since naming passes would show which rounds had builds, and calling a build `pass`
+  would be untrue. Once the game is over, it lists every order.
+
 ## Rules that must always hold
 1. Every column keeps its thickness: a step up on one face is exactly a step down on the other.
 2. Rain stands in every hollow, up to where it would spill, and nowhere else.
@@ -16,6 +23,9 @@
 10. The computer's order never depends on our buildings, score, talk or waiting order.
 11. The computer plays by the same rules as we do, and its town is as secret as anyone's.
 12. Nobody ever gets onto the computer's face, and it never takes a face that has a team.
+13. The log has exactly one line for each round of this game that has been played, and says nothing
+    untrue.
+14. Asking for the log changes nothing, and only the one who asks is sent anything.
 
 ## Other rules that a player would notice
 - Commands and names ignore case. A name is 1 to 20 letters, digits, dashes or underscores, and two
@@ -23,7 +33,8 @@
 - An island's landscape comes from its name, so the same name gives the same start.
 - If both teams shove one column, the shoves cancel or add up, and it stops at height 0 or 8.
 - A building goes up even if the same round floods its column. It can't be removed.
-- To the other team, a build, a pass and running out of time are reported in the same words.
+- To the other team, a build, a pass and running out of time are reported in the same words. Only a
+  finished game's log tells a build from a pass.
 - Timing isn't secret. A round that takes the whole turn time shows that the rival built nothing.
 - A round is played up to a second after its time runs out. Meanwhile the late team's orders are
   refused.
