@@ -10,11 +10,15 @@ import ./rock { Heights, Rock, Shove, can_shove, thickness }
 
 pub const round_count = 20
 
-// Each order is as its own face sees it.
-data Side { town: Town = empty_town, score: Int = 0, order: Move? = none, last_move: Move? = none }
+// What a team played in one round, and its total after it.
+pub data Turn { move: Move, score: Int }
+
+// Each order is as its own face sees it. The oldest turn comes first.
+data Side { town: Town = empty_town, score: Int = 0, order: Move? = none, turns: List<Turn> = [] }
 
 pub type Game { rock: Rock, sides: Both<Side>, pub readonly rounds_played: Size = 0 }
   claim @rounds_played <= round_count
+  claim every face: Face { @sides.on(face).turns.size == @rounds_played }
   claim every face: Face {
     0 <= @sides.on(face).score <= @rounds_played * grid.cell_count
   }
@@ -38,9 +42,9 @@ pub data View {
   score: Int,
   rounds_played: Size,
   order: Move?,
-  last_move: Move?,
+  turns: List<Turn>,
   has_rival_ordered: Bool,
-  last_rival_shove: Shove?,  // as this face felt it
+  rival_shoves: List<Shove?>,  // what this face felt in each round
 }
 
 pub fn Game.new(rock: Rock) -> Game {
@@ -76,9 +80,9 @@ pub fn Game.view(self, face: Face) -> View {
     score: own.score,
     rounds_played: @rounds_played,
     order: own.order,
-    last_move: own.last_move,
+    turns: own.turns,
     has_rival_ordered: @has_ordered(face.other()),
-    last_rival_shove: shove_in(@sides.on(face.other()).last_move).map(shove => shove.reversed()),
+    rival_shoves: @sides.on(face.other()).turns.map(turn => turn.move.reversed().as_shove()),
   }
 }
 
@@ -144,7 +148,7 @@ pub fn Game.after_round(self) -> Game {
 
   // Each team feels the other's shove on its own column and the other way up, and nothing else.
   claim every face: Face {
-    felt = result.view(face).last_rival_shove
+    felt = result.view(face).rival_shoves[@rounds_played]
     if @sides.on(face.other()).order is some(:shove(given)) {
       felt is some(shove) and shove.cell == given.cell and shove.direction != given.direction
     } else {
@@ -234,7 +238,10 @@ fn Side.after_round(self, ground: Heights) -> Side {
 
   var land = Land(ground, town)
   land.fill_cisterns()
-  Side { town: land.town, score: @score + land.supplied_count(), last_move: @order else :pass }
+  score = @score + land.supplied_count()
+  var turns = copy @turns
+  turns.push(Turn { move: @order else :pass, score })
+  Side { town: land.town, score, turns }
 }
 
 // Neither face has an advantage. Take two games in which the teams are on opposite faces. Each team
@@ -265,8 +272,8 @@ pub proof fn faces_play_alike(a: Game, b: Game) {
 // The rest proves that a team's view never depends on what the other team has built. Take two games
 // that differ only in that. They look the same, and they still do after any order or round.
 
-// This leaves free the rival's town, its score, which order it has waiting, and whether its last
-// move was a build or a pass.
+// This leaves free the rival's town, its scores, which order it has waiting, and what it did in
+// each round in which it didn't shove.
 pub spec fn differ_only_in_secrets(a: Game, b: Game, face: Face) -> Bool {
   rival_a = a.sides.on(face.other())
   rival_b = b.sides.on(face.other())
@@ -274,7 +281,9 @@ pub spec fn differ_only_in_secrets(a: Game, b: Game, face: Face) -> Bool {
     and a.rounds_played == b.rounds_played
     and a.sides.on(face) == b.sides.on(face)
     and (rival_a.order is none) == (rival_b.order is none)
-    and is_same_shove(rival_a.last_move, rival_b.last_move)
+    and every at in 0..a.rounds_played {
+      is_same_shove(rival_a.turns[at].move, rival_b.turns[at].move)
+    }
 }
 
 // Whether the order that `face` has waiting will feel the same in both games, once it's played.

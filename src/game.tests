@@ -18,14 +18,27 @@ fn Game.play(edit self, top: Move, under: Move) {
 test "a tower on top waters a house underneath, until it's pushed back" {
   var game = game_on("")
   game.play(up("d4"), build(:house, "e4"))
-  expect game.view(:under).last_rival_shove == Shove { cell: at("d4"), direction: :down }
-  expect game.view(:top).last_rival_shove is none
+  expect game.view(:under).rival_shoves == [Shove { cell: at("d4"), direction: :down }]
+  expect game.view(:top).rival_shoves == [none]
 
   game.play(:pass, build(:house, "c4"))
   expect game.view(:under).score == 1 + 2
 
   game.play(down("d4"), :pass)
   expect game.view(:under).score == 3 and game.view(:top).score == 0
+}
+
+test "a game keeps each round's orders and totals, and a view has just the rival's shoves" {
+  var game = game_on("")
+  game.play(up("d4"), build(:house, "e4"))
+  game = game.after_round()
+  game.play(up("a1"), up("a1"))
+  expect game.view(:under).turns == [
+    Turn { move: build(:house, "e4"), score: 1 },
+    Turn { move: :pass, score: 2 },
+    Turn { move: up("a1"), score: 3 },
+  ]
+  expect game.view(:top).rival_shoves == [none, none, down("a1").as_shove()]
 }
 
 test "shoves on one column cancel or add up, as far as it goes" {

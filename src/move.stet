@@ -11,6 +11,11 @@ pub table Kind | building: Building {
 
 pub type Move = shove(Shove) | build(Kind, Cell) | pass
 
+// The same move, in the other face's terms.
+pub fn Move.reversed(self) -> Move {
+  if self is :shove(shove) { :shove(shove.reversed()) } else { self }
+}
+
 // The part of a move that the other face can feel.
 pub fn Move.as_shove(self) -> Shove? {
   if self is :shove(shove) { shove } else { none }

@@ -94,9 +94,9 @@ pub fn ending(game: Game) -> Text {
 
 // What happened in the round that was just played.
 pub fn round_news(view: View) -> Text {
-  move = view.last_move else panic("no round has been played")
-  "\nRound {view.rounds_played} is played. Your team: {move_text(move)}. "
-    + "{tremor(view.last_rival_shove)}\n"
+  last = view.rounds_played - 1
+  "\nRound {view.rounds_played} is played. Your team: {move_text(view.turns[last].move)}. "
+    + "{tremor(view.rival_shoves[last])}\n"
 }
 
 fn tremor(felt: Shove?) -> Text {

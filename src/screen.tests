@@ -101,9 +101,9 @@ test "the line under the map has the round, the score and whose move it is" {
     score: 123,
     rounds_played: 18,
     order,
-    last_move: :pass,
+    turns: List.filled(18, game.Turn { move: :pass, score: 123 }),
     has_rival_ordered,
-    last_rival_shove: none,
+    rival_shoves: List.filled(18, none),
   }
 
   expect face_picture(view)
