@@ -86,6 +86,7 @@ island in use once you've left.
 | `3 down c4` | Give any order for just that round, from 1 to 20. In any other, it's refused |
 | `try ORDER` | See what an order would do if the other side stayed quiet |
 | `look`, `water` | See your map, or each pool's height and each house's walk |
+| `log` | List the rounds so far, during the game or after it |
 | `say TEXT` | Talk to your own team |
 | `who`, `rules`, `help`, `quit` | |
 
@@ -95,6 +96,14 @@ with `No.` and doesn't use up the turn.
 
 An order with no round counts for the round in which it arrives. So one that comes just after a
 teammate's order or a timeout has ended a round is your order for the next. Name the round to be sure.
+
+`log` gives a line for each round, with the orders that were played and your team's total after it:
+
+    Round 1. You: down f3. They: quiet. Your score: 0.
+    Round 2. You: house f4. They: up c6. Your score: 1.
+
+Their shove is written the way that it pushed your face. `quiet` means that they built, passed or ran
+out of time. Once the game is over, all their orders are listed. A team that ran out of time has `pass`.
 
 Until round 1 is played, a team lasts only while it has a player on. When its last one leaves, its
 face opens, its key stops working, its order is dropped, any clock stops, and the other team is told.

@@ -24,6 +24,7 @@ pub type Action =
   | preview(Move)
   | look
   | water
+  | log
   | say(Text)
   | who
   | rival(Level)
@@ -58,6 +59,7 @@ pub fn parse(line: Str) -> Command fails Mistake {
     ["try", ..] => :act(:preview(parse_move(words[1..]) catch :unknown { fail Mistake.bad_try }))
     ["look"] => :act(:look)
     ["water"] => :act(:water)
+    ["log"] => :act(:log)
     else => :act(parse_order(words))
   }
 }

@@ -1,6 +1,6 @@
 // One game. In each round both teams give an order, the two are played together, and then it rains.
 //
-// The towns are private to this module. Other code sees one face at a time, as a View.
+// The towns are private to this module. Other code sees one face at a time, as a View or a log.
 import ./face { Both, Face }
 import ./grid { Cell }
 import ./land { Building, Land, Town, empty_town, is_after_rain }
@@ -84,6 +84,21 @@ pub fn Game.view(self, face: Face) -> View {
     has_rival_ordered: @has_ordered(face.other()),
     rival_shoves: @sides.on(face.other()).turns.map(turn => turn.move.reversed().as_shove()),
   }
+}
+
+// One round, in one face's terms. The rival's move is none while it's a secret.
+pub data LogEntry { own: Turn, rival_move: Move? }
+
+// Until the end, a rival's pass is as secret as its build, or it would show which rounds had
+// builds.
+pub fn Game.log(self, face: Face) -> List<LogEntry> {
+  List.filled_by(@rounds_played, at => {
+    rival_move = @sides.on(face.other()).turns[at].move.reversed()
+    LogEntry {
+      own: @sides.on(face).turns[at],
+      rival_move: if @is_over() or rival_move is :shove(_) { rival_move } else { none },
+    }
+  })
 }
 
 fn shove_in(move: Move?) -> Shove? { (try move).as_shove() }

@@ -22,6 +22,7 @@ pub const commands: Text = """
     try ORDER    see what an order would do, if the other side stayed quiet
     look         your map and score
     water        each pool's height, and each house's walk
+    log          the rounds so far, with only their shoves until the game ends
     say TEXT     talk to your own team
     who, rules, help, quit
 

@@ -348,6 +348,7 @@ pub fn Island.act(
     :who => [to_player(player, @roster())]
     :look => [to_player(player, screen.picture(@game, face))]
     :water => [to_player(player, screen.water_report(@game.view(face).land))]
+    :log => [to_player(player, screen.log(@game.log(face)))]
   }
 }
 

@@ -275,7 +275,7 @@ fn transcript(face: Str, other: Str, rival_moves: [Str]) -> Text {
   for round in 0..19 {
     _ = send("rival", rival_moves.get(round) else "pass")
     probe = ["house c4", "house c4", "stair e4", "cistern d5", "up d4"].get(round) else "pass"
-    reply = send("spy", "look\nwater\nwho\ntry house c4\n{probe}")
+    reply = send("spy", "look\nwater\nlog\nwho\ntry house c4\n{probe}")
     heard.add(reply)
 
     // A refusal isn't a turn.
@@ -310,12 +310,12 @@ fn eventful_game(face: Str, other: Str, rival_moves: [Str]) -> (Text, Text) {
     heard += send("mate", "join skye {face} mate {key}").replace(key, "KEY")
     _ = join("guest", "skye {other}", rival_key)
     move = rival_moves.get(round - 1) else "pass"
-    _ = send("guest", "look\nwater\nwho\ntry {move}\nsay {move}\nquit")
+    _ = send("guest", "look\nwater\nlog\nwho\ntry {move}\nsay {move}\nquit")
     close("guest")
 
     // The spy runs out of time in round 8, and the rival in round 9.
     if round != 9 { _ = send("rival", move) }
-    heard += send("spy", "look\nwater\nwho\ntry house d4\nsay hello\nhelp\nrules")
+    heard += send("spy", "look\nwater\nlog\nwho\ntry house d4\nsay hello\nhelp\nrules")
     heard += send("stranger", "join skye {other} stranger\nlook\nwho")
     if round != 8 { heard += send("spy", "pass") }
     if round is 8 | 9 { wait(11s) }
@@ -891,6 +891,157 @@ test "when teammates order as the computer arrives, their round is played once" 
     _ = receive("ann")
     map = send("ann", "look")
     expect map.contains("3~") and map.contains("Round 2 of 20") and map.ends_with("Your move.\n")
+  })
+}
+
+const empty_log = "Nothing has been played yet.\n"
+
+// The answer to `log`, without anything that the player was sent before it.
+fn log_of(player: Str) -> Text {
+  _ = receive(player)
+  send(player, "log")
+}
+
+// Ann and cy each give their order, in each round.
+fn play_rounds(rounds: [(Str, Str)]) {
+  for (anns, cys) in rounds {
+    _ = send("ann", anns)
+    _ = send("cy", cys)
+  }
+}
+
+test "the log needs a seat, takes no more words, and is empty until a round is played"
+    with scenarios {
+  with_server(() => {
+    expect log_of("ann") == "No. First: join ISLAND top|under NAME\n"
+    _ = join("ann", "skye top")
+    _ = join("cy", "skye under")
+    _ = receive("ann")
+    expect send("ann", "LOG") == empty_log
+    _ = send("ann", "down f3")
+    expect send("ann", "LOG") == empty_log and log_of("cy") == empty_log
+    for line in ["log 3", "2 log"] {
+      expect send("ann", line) == "No. That isn't a command. Try: help\n"
+    }
+  })
+}
+
+test "the log goes only to its asker, who may have come back or joined late" with scenarios {
+  with_server(() => {
+    key = join("ann", "skye top")
+    _ = join("cy", "skye under")
+    play_rounds([("down f3", "down c6"), ("house f4", "up a1"), ("pass", "down f3")])
+    expected = """
+      Round 1. You: down f3. They: up c6. Your score: 0.
+      Round 2. You: house f4. They: down a1. Your score: 1.
+      Round 3. You: pass. They: up f3. Your score: 1.
+
+      """
+    expect log_of("ann") == expected and receive("cy") == ""
+
+    close("ann")
+    for player in ["ann", "bo"] { _ = join(player, "skye top", key) }
+    expect send("bo", "down f3") == "bo orders: down f3\n"
+    expect log_of("ann") == expected and receive("bo") == ""
+    expect log_of("bo") == expected and receive("ann") == ""
+  })
+}
+
+test "the log has the orders that were played, even if they canceled" with scenarios {
+  with_server(() => {
+    _ = join("ann", "skye top")
+    _ = join("cy", "skye under")
+    play_rounds([("up h8\n1 UP A1\n2 down b2", "up a1")])
+    for player in ["ann", "cy"] {
+      expect log_of(player) == "Round 1. You: up a1. They: down a1. Your score: 0.\n"
+    }
+  })
+}
+
+test "a team that ran out of time has a pass in its log" with scenarios {
+  scenarios.run(main, settings: ["--listen", "127.0.0.1:8090", "--turn-time", "1s"], () => {
+    _ = join("ann", "skye top")
+    _ = join("cy", "skye under")
+    _ = send("cy", "down c6")
+    wait(2s)
+    expect log_of("ann") == "Round 1. You: pass. They: up c6. Your score: 0.\n"
+  })
+}
+
+test "the log tells a rival's build from its pass or timeout only at the end" with scenarios {
+  (face, other) = each(("top", "under"), ("under", "top"))
+  with_server(() => {
+    _ = join("ann", "skye {face}")
+    _ = join("cy", "skye {other}")
+    builds = ["house a1", "stair a2", "cistern a3"]
+    for build in builds { play_rounds([("pass", build)]) }
+    _ = send("ann", "pass")
+    wait(181s)
+    for _ in 5..=19 { play_rounds([("pass", "pass")]) }
+    _ = send("cy", "pass")
+    hidden = List.filled_by(19, at => "Round {at + 1}. You: pass. They: quiet. Your score: 0.\n")
+    expect log_of("ann") == hidden.join("")
+
+    _ = send("ann", "pass")
+    shown = List.filled_by(20, at => {
+      "Round {at + 1}. You: pass. They: {builds.get(at) else "pass"}. Your score: 0.\n"
+    })
+
+    expect log_of("ann") == shown.join("")
+  })
+}
+
+test "the log lists the computer's orders like anyone's" with scenarios {
+  with_server(() => {
+    _ = send("ann", "join skye top ann\nrival easy\ndown f3\nhouse f4\npass")
+    expect log_of("ann").lines() == [
+      "Round 1. You: down f3. They: down e1. Your score: 0.",
+      "Round 2. You: house f4. They: quiet. Your score: 1.",
+      "Round 3. You: pass. They: quiet. Your score: 2.",
+    ]
+
+    _ = play_out("ann")
+    log = log_of("ann")
+    lines = log.lines()
+    expect lines.size == 20
+    expect lines[0] == "Round 1. You: down f3. They: down e1. Your score: 0."
+    expect lines[1] == "Round 2. You: house f4. They: pass. Your score: 1."
+    expect lines[2] == "Round 3. You: pass. They: house c1. Your score: 2."
+    expect lines[14] == "Round 15. You: pass. They: stair e5. Your score: 14."
+    expect lines[19] == "Round 20. You: pass. They: pass. Your score: 19."
+  })
+}
+
+test "a finished game's log has every order, and the next game's is empty" with scenarios {
+  with_server(() => {
+    _ = join("ann", "skye top")
+    _ = join("cy", "skye under")
+    play_rounds([("down f3", "house c6"), ("house f4", "down c6")])
+    for _ in 3..=20 { play_rounds([("pass", "pass")]) }
+    log = log_of("cy")
+    expect log.lines().size == 20
+    expect log.lines()[..3] == [
+      "Round 1. You: house c6. They: up f3. Your score: 0.",
+      "Round 2. You: down c6. They: house f4. Your score: 0.",
+      "Round 3. You: pass. They: pass. Your score: 0.",
+    ]
+
+    for player in ["ann", "cy"] { _ = send(player, "quit") }
+    _ = join("eve", "skye top")
+    expect log_of("eve") == empty_log
+  })
+}
+
+test "a log that's asked for as a round is played agrees with the news before it" with scenarios {
+  with_server(() => {
+    _ = join("bo", "skye top", join("ann", "skye top"))
+    _ = join("cy", "skye under")
+    lines = [("ann", "down f3"), ("cy", "down c6"), ("bo", "log")]
+    replies = simulate(only: [], () => tasks.map(lines, ((player, line)) => send(player, line)))
+    played = "Round 1. You: down f3. They: up c6. Your score: 0.\n"
+    (before, after) = replies[2].cut_text("Round 1 is played.")
+    expect before.contains(empty_log) != (after is some(rest) and rest.ends_with(played))
+    expect log_of("bo") == played
   })
 }
 

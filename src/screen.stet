@@ -1,6 +1,6 @@
 // Puts a face into words and a map, in plain ASCII.
 import ./face { Face }
-import ./game { Game, View, round_count }
+import ./game { Game, LogEntry, View, round_count }
 import ./grid { Cell, cell_count, side }
 import ./land { Land }
 import ./move { Move }
@@ -102,6 +102,18 @@ pub fn round_news(view: View) -> Text {
 fn tremor(felt: Shove?) -> Text {
   shove = felt else return "The other side is quiet."
   "A rumble! The other side shoves {grid.name(shove.cell)} {shove.direction}."
+}
+
+pub fn log(entries: [LogEntry]) -> Text {
+  if entries.is_empty() { return "Nothing has been played yet.\n" }
+  var text = ""
+  for at, entry in entries {
+    theirs = entry.rival_move.map(move_text) else "quiet"
+    text.add("Round {at + 1}. You: {move_text(entry.own.move)}. They: {theirs}. ")
+    text.add("Your score: {entry.own.score}.\n")
+  }
+
+  text
 }
 
 // The details that don't fit on the map: how high each pool stands, and who walks where.
