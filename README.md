@@ -128,14 +128,18 @@ Games are kept only in memory, and the connection isn't encrypted.
   team scores nothing.
 - An order that names another round changes nothing, and only its sender is told. Any other that's
   in time is accepted exactly if the rules allow it. The game ends after 20 rounds.
+- The log has one entry for each round played, with the team's order as it was played, its total
+  after that round, and any shove of the other team's, the other way up. It has the other team's
+  builds and passes once the game is over, and not before.
 - Both teams start dry, with the same landscape, no buildings and no score. Teams who swapped faces,
   each keeping its landscape, would get the same rounds and scores.
 
 **Proved of the server:**
 - Until the end, no message from an island to a team depends on the other team's buildings, score,
   waiting order, talk or key. That covers joining, leaving, orders, refusals, timeouts, `try`,
-  `look`, `water`, `say`, `who` and `rival`, and no other code looks at a town before the end. The
-  computer's town is as secret as anyone's: only its shoves are felt.
+  `look`, `water`, `log`, `say`, `who` and `rival`, and no other code looks at a town before the end.
+  The computer's town is as secret as anyone's: only its shoves are felt.
+- Asking for the log changes nothing on the island, and its one reply is for the player who asked.
 - A message is queued only for the player that it names, or for the team that it names on its own
   island.
 - A team's key is 16 random bytes, and doesn't change while the team lasts. A face that has a key
@@ -167,8 +171,8 @@ the change that it's in.
 - That every message that's due is sent, and goes from its player's queue to that player's socket,
   and that a connection acts from its own seat. Two tests play games in which the rival builds and
   scores differently, and compare every byte that the other team is sent.
-- Reading commands, the drawing of maps, the words that report a shove, previews, the ending, and
-  that `water` shows a shortest walk.
+- Reading commands, the drawing of maps, the words that report a shove, previews, the ending,
+  turning the log's entries into lines, and that `water` shows a shortest walk.
 - Which order the computer picks. Easy is compared with its rule, worked out by `try`. From each
   face, over the islands `b0` to `b39`, hard has to average 120 against a team that passes, and win 24
   games against one that follows easy's rule in every round. It averages 164, and wins 33 or more.

@@ -92,6 +92,23 @@ pub data LogEntry { own: Turn, rival_move: Move? }
 // Until the end, a rival's pass is as secret as its build, or it would show which rounds had
 // builds.
 pub fn Game.log(self, face: Face) -> List<LogEntry> {
+  claim result.size == @rounds_played
+  claim every at, entry in result { entry.own == @sides.on(face).turns[at] }
+
+  // A rival's shove is always listed, the other way up. Its other moves are listed at the end.
+  claim every at, entry in result {
+    played = @sides.on(face.other()).turns[at].move
+    if played is :shove(given) {
+      entry.rival_move is some(:shove(felt))
+        and felt.cell == given.cell
+        and felt.direction != given.direction
+    } else if @rounds_played == 20 {
+      entry.rival_move == played
+    } else {
+      entry.rival_move is none
+    }
+  }
+
   List.filled_by(@rounds_played, at => {
     rival_move = @sides.on(face.other()).turns[at].move.reversed()
     LogEntry {
@@ -148,6 +165,13 @@ pub fn Game.after_round(self) -> Game {
 
   claim result.rounds_played == @rounds_played + 1
   claim every face: Face { not result.has_ordered(face) }
+
+  // Each team's turn is recorded as it was played, and the earlier ones stay as they were.
+  claim every face: Face {
+    before = @sides.on(face)
+    turn = Turn { move: before.order else :pass, score: result.sides.on(face).score }
+    result.sides.on(face).turns == before.turns + [turn]
+  }
 
   // Only the two orders move the rock, and each counts the same.
   claim every face: Face {
@@ -272,6 +296,7 @@ pub proof fn faces_look_alike(a: Game, b: Game, face: Face, move: Move) {
   require are_swapped(a, b)
 
   claim a.view(face) == View { ..b.view(face.other()), face }
+  claim a.log(face) == b.log(face.other())
   claim a.refusal(face, move) == b.refusal(face.other(), move)
 }
 
@@ -314,6 +339,7 @@ pub proof fn secrets_are_not_seen(a: Game, b: Game, face: Face, move: Move) {
   require differ_only_in_secrets(a, b, face)
 
   claim a.view(face) == b.view(face)
+  claim a.is_over() or a.log(face) == b.log(face)
   claim a.refusal(face, move) == b.refusal(face, move)
 }
 

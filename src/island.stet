@@ -282,6 +282,14 @@ pub fn Island.act(
     identical(self, old self) and result is [message] and message.to == :player(player.id)
   }
 
+  // Asking for the log changes nothing, and only the asker is sent it.
+  claim if action is :log {
+    identical(self, old self)
+      and result is [message]
+      and message.to == :player(player.id)
+      and message.text == screen.log(@game.log(face))
+  }
+
   // The computer comes exactly when it's asked to a face that has no team.
   spec rival = (old @teams).on(face.other())
   claim @teams.on(face) == (old @teams).on(face)
