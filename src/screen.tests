@@ -123,3 +123,35 @@ test "a move is shown as it's typed" (move: Move) {
     expect command.parse("{round} {move_text(move)}") == :act(:order(move, round))
   }
 }
+
+test "after every round, the log agrees with the orders given and the news that was shown" (
+  rounds: [(Move?, Move?); 20],
+  face: Face,
+) {
+  var game = Game(Rock(ground_with("b1=5 a2=5 b2=3 c2=5"))), so_far = "", at_the_end = ""
+  for number, orders in rounds {
+    var played = List<Text>()
+    for (mover, order) in [(face, orders.0), (face.other(), orders.1)] {
+      if order is some(move) and game.refusal(mover, move) is none {
+        game.order(mover, move)
+        played.push(move_text(move))
+      } else {
+        played.push("pass")
+      }
+    }
+
+    game = game.after_round()
+    start = "Round {number + 1}. You: {played[0]}. They: "
+    end = ". Your score: {game.view(face).score}.\n"
+    news = round_news(game.view(face))
+    if news.trim_suffix(".\n").words().list() is [.., "shoves", column, direction] {
+      so_far += "{start}{direction} {column}{end}"
+      at_the_end += "{start}{direction} {column}{end}"
+    } else {
+      so_far += "{start}quiet{end}"
+      at_the_end += "{start}{played[1]}{end}"
+    }
+
+    expect log(game.log(face)) == if number < 19 { so_far } else { at_the_end }
+  }
+}
