@@ -128,17 +128,16 @@ Games are kept only in memory, and the connection isn't encrypted.
   team scores nothing.
 - An order that names another round changes nothing, and only its sender is told. Any other that's
   in time is accepted exactly if the rules allow it. The game ends after 20 rounds.
-- The log has one entry for each round played, with the team's order as it was played, its total
-  after that round, and any shove of the other team's, the other way up. It has the other team's
-  builds and passes once the game is over, and not before.
+- A team's log has one entry for each round played. That gives its order, its total after the round,
+  and any shove that it felt. The other team's builds and passes appear only once the game is over.
 - Both teams start dry, with the same landscape, no buildings and no score. Teams who swapped faces,
   each keeping its landscape, would get the same rounds and scores.
 
 **Proved of the server:**
-- Until the end, no message from an island to a team depends on the other team's buildings, score,
+- Until the end, what an island tells a team doesn't depend on the other team's buildings, score,
   waiting order, talk or key. That covers joining, leaving, orders, refusals, timeouts, `try`,
-  `look`, `water`, `log`, `say`, `who` and `rival`, and no other code looks at a town before the end.
-  The computer's town is as secret as anyone's: only its shoves are felt.
+  `look`, `water`, `log`, `say`, `who` and `rival`. It holds against the computer too: only its
+  shoves are felt.
 - Asking for the log changes nothing on the island, and its one reply is for the player who asked.
 - A message is queued only for the player that it names, or for the team that it names on its own
   island.
@@ -148,29 +147,32 @@ Games are kept only in memory, and the connection isn't encrypted.
 - A team whose last player leaves in round 1 leaves no key, order or clock behind, and the other team
   keeps its key and order. Any other team lasts as long as its island. A face with no team admits
   nobody who gives a key.
-- Apart from that, while an island lasts, only an accepted order, a timeout, or the computer's
-  arrival while an order waits changes its game.
+- While an island lasts, only four things change its game: an accepted order, a timeout, a team that
+  leaves in round 1, and the computer's arrival while an order waits.
 - The computer comes exactly when it's asked to a face that has no team. That face then has no key,
   and admits nobody.
 - The computer always finds an allowed order, and its round is played at once, by the same rules as
-  any other. No clock runs, and it never has an order waiting. Its order doesn't depend on the other
-  team's buildings, score or talk, or on any order that it has waiting.
+  any other. No clock runs. Its order doesn't depend on your buildings, score, talk or waiting order.
 - A round is played as soon as both teams have ordered. A clock runs exactly while a round waits for
-  a face that has a team. It starts with the whole turn time, and nothing moves it. Once it has run
-  out, the late team's orders change nothing until the round is played, and that's the team that's
-  told "Time is up".
+  a face that has a team. It starts with the whole turn time, and is never made longer or shorter,
+  though a team that leaves in round 1 and joins again gets a new clock.
+- Once a clock has run out, the late team's orders change nothing until the round is played. It's the
+  late team that's told "Time is up".
 - A kept ending is just what `look` showed of one finished game. A join gets it only by naming that
   game's island, a face and that face's key, and then nobody is seated or sent anything else.
 
 **Where the proofs stop.** They say what's in a message and who may get it, but not when it's sent or
 that it arrives. A team can see whether its rival has ordered, how long that took, and who is
-connected. The proofs are about calls that return, so they don't rule out a panic, which would undo
-the change that it's in.
+connected. The computer repeats itself, so its town can be worked out from an earlier game with the
+same island name. The proofs don't rule out an internal error (a panic), which would undo the change
+that it happened in.
 
 **Only tested:**
 - That every message that's due is sent, and goes from its player's queue to that player's socket,
-  and that a connection acts from its own seat. Two tests play games in which the rival builds and
-  scores differently, and compare every byte that the other team is sent.
+  and that the island is given the command that a player typed, from that player's own seat.
+- That nothing else in the server gives a secret away, such as by sending a team its rival's log. Two
+  tests play games in which the rival builds and scores differently, and compare every byte that the
+  other team is sent.
 - Reading commands, the drawing of maps, the words that report a shove, previews, the ending,
   turning the log's entries into lines, and that `water` shows a shortest walk.
 - Which order the computer picks. Easy is compared with its rule, worked out by `try`. From each
