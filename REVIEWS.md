@@ -42,3 +42,37 @@ passed all 194 claims:
 - A new method of `Island` sent a player the other face's `Game.log`, with its builds and score, in
   mid-game. The same leak through `Game.view` is refused.
 - `State.act` gave the island a `pass` when the player had asked for `log`.
+
+## 2027-01-08, a second review, at fb4a7dc
+**No bug was found.** This looked where the first review didn't, again on the built server:
+- **The limits, on the real clock.** A turn ran out at three minutes. Silence closed a connection at
+  ten, counted from its last input, and a seated player lasted the hour. Deserted games and endings,
+  even one that the clock finished, were there at 59:50 and gone at 60:05. Coming back renewed a
+  game's hour, and reading an ending didn't.
+- **Hard.** In 880 games from both faces, its orders were allowed, and the scores, last maps and kept
+  endings agreed with a separate model. In 200 replays with our builds left out, its orders were the
+  same. It averages 164 over `b0` to `b39`, as README.md says.
+- **Orders at the deadline.** In 1,200 rounds with `--turn-time 1s`, each order was either played, or
+  refused and logged as a pass. Turn times of up to 292 years start a clock without trouble.
+- **Crowds.** Thirty clients took 35,000 seats on 12 island names, acted at once, and often reset
+  their connections. There was no panic, stray key, skipped round or seat left behind.
+- **Every store at once.** With 5,000 players on, 10,050 deserted games and 10,050 endings came from
+  as many addresses. Just the oldest 50 of each went. Memory peaked at 136 MB, and `look` took 2 ms.
+- A full server, a stalled reader, bursts of `say`, IPv6, stopping in mid-line, and first lines that
+  resemble HTTP or begin with telnet's bytes or a byte-order mark.
+
+### For the owner to decide
+These follow the first review's nine. Each was seen, and breaks no written rule.
+
+10. **Idle players can fill the server, and keep it full.** A player who has joined is never timed
+    out. With 1,024 file descriptors, one address took all 704 places. Ten other addresses then got
+    one connection each, but a second player at one of them got `The server is full.`, as did the
+    next address. The limit is the server library's, and grows with the descriptors.
+11. **Long talk in round 1 can cost a lone player the face.** Ann orders `down f3`, and then types
+    `say` with 170 Chinese characters, which makes 514 bytes. She's disconnected, her order is
+    dropped, and her key gets `No. That face has no team.` Neither `help` nor README.md gives the size.
+12. **One player who lingers holds a finished game's name.** Ann leaves after the end, and Cy stays
+    connected. Her `join` for a rematch is told to ask the team for its key, and not that the game is
+    over. Cy can't join another game without reconnecting.
+13. **Hard is much weaker against a team that undoes its shoves.** It beat a simple builder in all 200
+    games. When that builder reversed each shove that it felt, hard won 95, drew 64 and lost 41.
