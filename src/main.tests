@@ -6,6 +6,12 @@ import ./grid
 import ./help
 
 const no_team = "No. That face has no team. Join without a key to start one.\n"
+const under_is_back = "The under team is back.\n"
+
+fn nobody_on(face: Str) -> Text {
+  "The {face} team has nobody on. Its key can bring it back, and it passes whenever its time runs "
+    + "out.\n"
+}
 
 fn with_server(scenario: fn()) {
   scenarios.run(main, settings: ["--listen", "127.0.0.1:8090"], scenario)
@@ -124,7 +130,7 @@ test "a team outlasts one of its players in round 1, and all of them after it" w
     _ = receive("ann")
     _ = send("cy", "quit")
     close("cy")
-    expect receive("ann") == ""
+    expect receive("ann") == nobody_on("under")
     expect send("sam", "join skye under sam").contains("No. That face has a team.")
     expect send("cy", "join skye under cy {key}").contains("Round 2 of 20, under face")
   })
@@ -1042,6 +1048,87 @@ test "a log that's asked for as a round is played agrees with the news before it
     (before, after) = replies[2].cut_text("Round 1 is played.")
     expect before.contains(empty_log) != (after is some(rest) and rest.ends_with(played))
     expect log_of("bo") == played
+  })
+}
+
+// Ann wins it, 19 to 0. Returns her key and cy's.
+fn play_the_usual_game() -> (Text, Text) {
+  keys = (join("ann", "skye top"), join("cy", "skye under"))
+  play_rounds([("down f3", "house c6"), ("house f4", "down c6")])
+  for _ in 3..=20 { play_rounds([("pass", "pass")]) }
+  expect receive("ann").ends_with("The top team wins, 19 to 0.\n")
+  keys
+}
+
+test "a team is told when its rival has nobody on, and when it's back" with scenarios {
+  with_server(() => {
+    (ann_key, cy_key) = (join("ann", "skye top"), join("cy", "skye under"))
+    play_rounds([("pass", "pass")])
+    _ = receive("ann")
+    _ = join("di", "skye under", cy_key)
+    _ = send("di", "quit")
+    expect receive("ann") == ""
+
+    _ = send("cy", "quit")
+    expect receive("ann") == nobody_on("under")
+    map = send("ann", "look")
+    expect send("bo", "join skye top bo {ann_key}").ends_with(nobody_on("under") + map)
+    expect receive("ann") == "bo joins the top team.\n"
+    expect send("sam", "join skye under sam").contains("No. That face has a team.")
+    expect send("ann", "rival easy") == face_is_taken
+
+    for player in ["cy", "di"] { close(player) }
+    _ = join("cy", "skye under", cy_key)
+    expect receive("ann") == under_is_back and receive("bo") == under_is_back
+    _ = join("di", "skye under", cy_key)
+    expect receive("ann") == "" and receive("bo") == ""
+  })
+}
+
+test "a team with nobody on passes when its time runs out, and is reported once" with scenarios {
+  scenarios.run(main, settings: ["--listen", "127.0.0.1:8090", "--turn-time", "1s"], () => {
+    _ = join("ann", "skye top")
+    _ = join("cy", "skye under")
+    play_rounds([("pass", "pass")])
+    close("ann")
+    expect receive("cy") == nobody_on("top")
+    expect send("cy", "down c6") == "cy orders: down c6\n"
+    wait(2s)
+    news = receive("cy")
+    expect news.starts_with("\nRound 2 is played. Your team: down c6.")
+    expect not news.contains("nobody on")
+  })
+}
+
+test "leaving a finished game, and coming back to it, send the other team nothing" with scenarios {
+  with_server(() => {
+    (key, _) = play_the_usual_game()
+    close("ann")
+    expect receive("cy") == ""
+    expect not send("di", "join skye top di {key}").contains("nobody on")
+    expect receive("cy") == ""
+  })
+}
+
+test "the computer is never said to have nobody on" with scenarios {
+  with_server(() => {
+    key = join("ann", "skye top")
+    heard = send("ann", "rival easy\npass") + send("bo", "join skye top bo {key}") + receive("ann")
+    expect heard.count("Round 2 of 20") == 2 and not heard.contains("nobody on")
+  })
+}
+
+test "a key that arrives as its team's last player quits never leaves the rival misinformed"
+    with scenarios {
+  with_server(() => {
+    _ = join("ann", "skye top")
+    key = join("cy", "skye under")
+    play_rounds([("pass", "pass")])
+    _ = receive("ann")
+    lines = [("cy", "quit"), ("di", "join skye under di {key}")]
+    _ = simulate(only: [], () => tasks.map(lines, ((player, line)) => send(player, line)))
+    heard = receive("ann")
+    expect heard == "" or heard == nobody_on("under") + under_is_back
   })
 }
 
