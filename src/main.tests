@@ -2,6 +2,7 @@
 // race can be repeated.
 import tasks
 import server/scenarios { checkpoint, close, send_sigterm, wait, write_bytes }
+import ./face { Both, Face }
 import ./grid
 import ./help
 
@@ -1129,6 +1130,67 @@ test "a key that arrives as its team's last player quits never leaves the rival 
     _ = simulate(only: [], () => tasks.map(lines, ((player, line)) => send(player, line)))
     heard = receive("ann")
     expect heard == "" or heard == nobody_on("under") + under_is_back
+  })
+}
+
+type Deed = comes | quits | drops | passes | lets_time_run
+
+// A seated player, and whether the last that they heard was that the other team has nobody on.
+data Witness { name: Text, face: Face, thinks_rival_away: Bool = false }
+
+fn Witness.hear(edit self, text: Str) {
+  for line in text.lines() {
+    if not line.contains("has nobody on") and not line.contains("is back") { continue }
+    expect "{line}\n"
+      == if @thinks_rival_away {
+        "The {@face.other()} team is back.\n"
+      } else {
+        nobody_on(@face.other().name)
+      }
+
+    @thinks_rival_away = not @thinks_rival_away
+  }
+}
+
+test "whoever comes and goes, each player in a game knows whether the other team has anyone on" (
+  deeds: [(Face, Deed); 15],  // One more could overfill a team.
+) with scenarios {
+  rounds = each(0, 1, 18)
+  with_short_turns(() => {
+    var keys = Both { top: join("ann", "skye top"), under: join("cy", "skye under") }
+    var seated: List<Witness> = [
+      Witness { name: "ann", face: :top },
+      Witness { name: "cy", face: :under },
+    ]
+    for _ in 0..rounds { play_rounds([("pass", "pass")]) }
+
+    for number, (face, deed) in deeds {
+      if deed is :comes {
+        var newcomer = Witness { name: "p{number}", face }
+        var reply = send(newcomer.name, "join skye {face} bo {keys.on(face)}")
+        if key_in(reply) is none { reply = send(newcomer.name, "join skye {face} bo") }
+        keys.on(face) = key_in(reply) else panic("nobody could join: {reply}")
+        newcomer.hear(reply)
+        seated.push(newcomer)
+      } else if deed is :lets_time_run {
+        wait(3s)
+      } else if seated.find_where(each => each.face == face) is some(at) {
+        name = copy seated[at].name
+        if deed is :passes { seated[at].hear(send(name, "pass")) } else { _ = seated.remove(at) }
+        if deed is :quits { _ = send(name, "quit") }
+        if deed is :drops { close(name) }
+      }
+
+      faces_on = seated.map(each => each.face)
+      for edit witness in seated {
+        heard = send(witness.name, "look")
+        witness.hear(heard)
+        if heard.contains("The game is over.") { continue }
+        is_under_way = heard.lines().last() is some(last) and not last.starts_with("Round 1 of")
+        expect witness.thinks_rival_away
+          == (is_under_way and not faces_on.has(witness.face.other()))
+      }
+    }
   })
 }
 
