@@ -41,6 +41,8 @@
 - A team can order before it has a rival. No clock runs until a rival team of people arrives.
 - To break a tie, easy counts a column where a house would be supplied even if it cut another off.
 - `who` names the players on both faces.
+- A player who joins opposite a team that has nobody on is told so, just before the map. That's never
+  said of the computer. Once the game is over, a team isn't told that the other has left or is back.
 - When the last player leaves, a game that's under way is kept for an hour. One that has had no
   round played is forgotten at once. The computer doesn't count as a player.
 - If the clock finishes a game after everyone has left, its ending's hour runs from when they left.

@@ -105,9 +105,12 @@ teammate's order or a timeout has ended a round is your order for the next. Name
 Their shove is written the way that it pushed your face. `quiet` means that they built, passed or ran
 out of time. Once the game is over, all their orders are listed. A team that ran out of time has `pass`.
 
+Anyone who knows an island's name can take its empty face, so pick a name that's hard to guess.
+
 Until round 1 is played, a team lasts only while it has a player on. When its last one leaves, its
 face opens, its key stops working, its order is dropped, any clock stops, and the other team is told.
-After round 1, an empty face stays its team's.
+After round 1, a team keeps its face even with nobody on, and passes whenever its time runs out. Until
+the game ends, the other team is told when it has nobody on, and when it's back.
 
 When the last player leaves a finished game, its name is free at once, and its ending is kept for an
 hour. To see it, `join` your old face with your old key, even if a new game has the name. That seats
@@ -180,6 +183,7 @@ that it happened in.
   games against one that follows easy's rule in every round. It averages 164, and wins 33 or more.
 - That answers take under a quarter of a second while 20 teams play the computer.
 - That an order that names the current round is reported in the same words as one that doesn't.
+- That a team is told when the other has nobody on, and when it's back.
 - That a round is timed out when its clock runs out, and that `--turn-time` sets the clock.
 - That every finished game's ending is kept, found by its keys, and sent to the one who asked.
 - How long an ending or a deserted game is kept, whose address it counts against, and which one makes

@@ -142,6 +142,22 @@ fn invitation(island: Str, face: Face) -> Text {
   "Rivals join with: join {island} {face} NAME\nOr play the computer: rival easy|hard\n"
 }
 
+// Whether the game is under way, and this face's team has lost all its players.
+fn Island.is_away(self, face: Face) -> Bool {
+  claim result
+    == (0 < @game.rounds_played < 20
+      and @teams.on(face).key is not none
+      and @teams.on(face).players.is_empty())
+
+  team = @teams.on(face)
+  team.key is not none and team.players.is_empty() and not @game.is_over()
+}
+
+fn away_notice(face: Face) -> Text {
+  "The {face} team has nobody on. "
+    + "Its key can bring it back, and it passes whenever its time runs out.\n"
+}
+
 pub fn Island.new(name: Str, started_by: Source, turn_time: Duration) -> Island {
   claim is_clock_right(result) and only_people_wait(result) and result.turn_time == turn_time
   claim every face: Face { result.teams.on(face) == Team() }
@@ -207,6 +223,7 @@ pub fn Island.admit(
 
   face = join.face
   is_new_team = not @teams.on(face).is_founded()
+  was_away = @is_away(face)
   key = @teams.on(face).admit(player, join.key, fresh_key)
   @deserted_at = none
 
@@ -216,10 +233,14 @@ pub fn Island.admit(
   ]
   if is_new_team {
     messages.push(to_team(face.other(), "The {face} team has arrived.\n"))
+  } else if was_away {
+    messages.push(to_team(face.other(), "The {face} team is back.\n"))
   }
 
   if not @teams.on(face.other()).is_founded() {
     messages.push(to_player(player, invitation(join.island, face.other())))
+  } else if @is_away(face.other()) {
+    messages.push(to_player(player, away_notice(face.other())))
   }
 
   messages + [to_player(player, screen.picture(@game, face))] + @start_clock(face, now)
@@ -247,9 +268,15 @@ pub fn Island.remove(
     @game == old @game and @deadline == old @deadline
   }
 
+  // After round 1, the other team hears of it exactly if that leaves the team away.
+  claim if @game.rounds_played > 0 {
+    result.any(message => message.to == :team(face.other())) == @is_away(face)
+  }
+
   @teams.on(face).remove(player.id)
   if Face.all.all(each => @teams.on(each).players.is_empty()) { @deserted_at = now }
   if @game.rounds_played > 0 or not @teams.on(face).players.is_empty() {
+    if @is_away(face) { return [to_team(face.other(), away_notice(face))] }
     return [to_team(face, "{player.name} has left.\n")]
   }
 
