@@ -1194,23 +1194,58 @@ test "whoever comes and goes, each player in a game knows whether the other team
   })
 }
 
-test "a typo keeps the connection open, and an overlong line closes it" with scenarios {
+const too_long = "No. That line is over 512 bytes, so it was ignored.\n"
+
+// Sends part of a line, or several, and returns what arrives within a second.
+fn send_part(connection: Str, bytes: [u8]) -> Text {
+  write_bytes(connection, bytes, 1s).bytes().utf8_lossy()
+}
+
+test "neither a typo nor an overlong line closes the connection" with scenarios {
   with_server(() => {
     expect send("ann", "jion").contains("No. That isn't a command.")
     _ = join("ann", "skye top")
 
     reply = write_bytes("ann", "x".repeat(600), 1s)
-    expect reply.bytes() == "That line was too long.\n"
-    expect reply.is_closed()
+    expect reply.bytes() == too_long
+    expect not reply.is_closed()
   })
 }
 
-test "a line can have 512 bytes, and no more" with scenarios {
+test "a line can have 512 bytes, and a longer one costs its sender nothing" with scenarios {
+  ending = each("\n", "\r\n")
   with_server(() => {
-    _ = join("ann", "skye top")
-    speech = "x".repeat(512 - "say ".size)
-    expect send("ann", "say {speech}") == "<ann> {speech}\n"
-    expect send("ann", "say {speech}x") == "That line was too long.\n"
+    key = join("ann", "skye top")
+    _ = join("bo", "skye top", key)
+    _ = send("ann", "down f3")
+    _ = receive("bo")
+    expect send_part("ann", "say {"水".repeat(170)}{ending}") == too_long and receive("bo") == ""
+
+    speech = "x".repeat(508)
+    expect send_part("ann", "say {speech}{ending}") == "<ann> {speech}\n"
+    expect receive("bo") == "<ann> {speech}\n"
+    expect send_part("ann", "say {speech}x{ending}") == too_long and receive("bo") == ""
+
+    _ = join("cy", "skye under")
+    _ = send("cy", "pass")
+    expect receive("ann").contains("Round 1 is played. Your team: down f3.")
+    expect join("di", "skye top", key) == key
+  })
+}
+
+test "no part of an overlong line is a command, before a join or after" with scenarios {
+  piece_size = each(1000, 513, 300, 1)
+  with_server(() => {
+    expect send("ann", "{"x".repeat(100_000)}\njoin skye top ann")
+      .starts_with("{help.greeting}{too_long}ann joins the top team.\n")
+
+    map = send("ann", "look")
+    var heard = ""
+    for piece in "{" ".repeat(600)}quit\nlook\n".bytes.chunks(piece_size) {
+      heard += send_part("ann", piece)
+    }
+
+    expect heard == too_long + map
   })
 }
 

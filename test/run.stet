@@ -1,5 +1,6 @@
 // Plays whole games against the built server over real sockets: a hundred at once, and one with
-// two full teams who send the longest lines. Then it fills the server with deserted games.
+// two full teams who send the longest lines. It sends lines that are far too long, and then fills
+// the server with deserted games.
 //
 // This runs in an empty folder, with the program's path in PROGRAM and a free port in PORT.
 import net
@@ -34,6 +35,26 @@ fn play(port: net.Port, island: Str, team_size: Int, orders: [Str]) -> Text {
   verdict
 }
 
+// Each line is longer than all the memory that a connection may have, so it can't have been kept.
+fn send_huge_lines(port: net.Port) {
+  refusal = "No. That line is over 512 bytes, so it was ignored."
+  huge = "x".repeat(10 << 20)
+  var client = Client { socket: net.connect("127.0.0.1", port) }
+  _ = client.expect_line("To play:")
+  for (line, answer) in [
+    ("join huge top ann", "ann joins the top team."),
+    ("who", "The top team: ann"),
+  ] {
+    client.send("{huge}\n{line}")
+    if client.expect_line("") != refusal or client.expect_line("") != answer {
+      panic("a huge line before `{line}` didn't get just one refusal")
+    }
+
+    client.send("say done")
+    _ = client.expect_line("<ann> done")
+  }
+}
+
 fn can_return(port: net.Port, island: Str, key: Str) -> Bool {
   reply_to_key(port, island, key) == "ann joins the top team."
 }
@@ -61,5 +82,6 @@ fn play_and_flood(port: net.Port) {
   verdicts = tasks.map_index(100, number => play(port, "island-{number}", 1, ["house d4"]))
   if verdicts.any(each => each != "It's a draw, at 0 each.") { panic("a dry house scored") }
 
+  send_huge_lines(port)
   flood(port)
 }
