@@ -1249,6 +1249,46 @@ test "no part of an overlong line is a command, before a join or after" with sce
   })
 }
 
+type OneOfFive = Int where 0 <= it < 5
+
+// It's `who` among spaces, so that any part of it that has the word is a command.
+data PaddedLine {
+  size: OneOfFive,
+  slack: OneOfFive,
+  indent: OneOfFive,
+  cut: OneOfFive,
+  has_crlf: Bool,
+}
+
+test "however lines arrive, each long one gets just a refusal, and holds up no message" (
+  lines: [PaddedLine; 5],
+) with scenarios {
+  is_seated = each(false, true)
+  with_server(() => {
+    key = join("bo", "skye top")
+    if is_seated { _ = join("ann", "skye top", key) } else { _ = receive("ann") }
+    _ = receive("bo")
+    answer = send("ann", "who")
+
+    var expected = "", heard = "", unsent = ""
+    for line in lines {
+      size = [3, 508, 511, 1022, 20_000][line.size] + line.slack
+      unsent += "{" ".repeat((size - 3) * line.indent / 4)}who".pad_end(size)
+      unsent += if line.has_crlf { "\r\n" } else { "\n" }
+      expected += if size > 512 { too_long } else { answer }
+
+      // The end of the line may wait, and arrive with the next.
+      cut = unsent.size - [size / 2, 3, 2, 1, 0][line.cut]
+      heard += send_part("ann", unsent[..cut])
+      unsent = copy unsent[cut..]
+      expect send("bo", "say hi") == "<bo> hi\n"
+      expect send_part("ann", "") == if is_seated { "<bo> hi\n" } else { "" }
+    }
+
+    expect heard + send_part("ann", unsent) == expected
+  })
+}
+
 test "ten minutes of silence closes a connection, unless it has joined" with scenarios {
   with_server(() => {
     _ = join("ann", "skye top")
