@@ -26,6 +26,7 @@
 13. The log has exactly one line for each round of this game that has been played, and says nothing
     untrue.
 14. Asking for the log changes nothing, and only the one who asks is sent anything.
+15. No part of a line that's too long is ever taken as a command, and it costs its sender nothing.
 
 ## Other rules that a player would notice
 - Commands and names ignore case. A name is 1 to 20 letters, digits, dashes or underscores, and two
@@ -54,6 +55,7 @@
   that stayed. A game against the computer counts against the people's address.
 - It also keeps up to 10,000 endings, counted apart from those, which make way by the same rule. A game
   against the computer counts as one, like any other.
-- A connection is closed for a wrong key, a line of over 512 bytes, 64 KB of unread messages beyond
-  what the network holds, or ten minutes of silence before it joins. A typo doesn't close it, and
-  nor does a key for a face that has no team.
+- A line is refused as soon as it's over 512 bytes, even if its ending hasn't arrived.
+- A connection is closed for a wrong key, 64 KB of unread messages beyond what the network holds, or
+  ten minutes of silence before it joins. A typo doesn't close it, and nor does a key for a face that
+  has no team.

@@ -92,7 +92,8 @@ island in use once you've left.
 
 Any teammate can give or change the order until the round is played. Once one team has ordered, the
 other has three minutes, or it passes. The server's `--turn-time 30s` changes that. A refusal begins
-with `No.` and doesn't use up the turn.
+with `No.` and doesn't use up the turn. A line of over 512 bytes, not counting its ending, is refused
+and ignored.
 
 An order with no round counts for the round in which it arrives. So one that comes just after a
 teammate's order or a timeout has ended a round is your order for the next. Name the round to be sure.
@@ -188,8 +189,9 @@ that it happened in.
 - That every finished game's ending is kept, found by its keys, and sent to the one who asked.
 - How long an ending or a deserted game is kept, whose address it counts against, and which one makes
   way when there are too many.
-- Players who act at once, the limits on lines, unread messages and silence, `quit`, and starting
-  and stopping the server.
+- That a line that's too long gets one refusal, is never taken as a command, and isn't kept in memory.
+- Players who act at once, the limits on unread messages and silence, `quit`, and starting and
+  stopping the server.
 
 **Checked at run time:** that no round is played after the last, and that only an allowed order is
 previewed.

@@ -6,6 +6,7 @@ import ./grid { Cell }
 import ./move { Kind, Move }
 import ./rock { Direction, Shove }
 
+pub const max_line_size = 512  // in bytes, without the line's ending
 pub const max_name_size = 20
 
 // The name of an island or a player. Others see it, so it can't hold anything that could pass for

@@ -1,4 +1,5 @@
 // The fixed texts that teach the game.
+import ./command { max_line_size }
 import ./game { round_count }
 import ./land { cistern_size, max_climb, max_steps }
 import ./rock { thickness }
@@ -25,6 +26,7 @@ pub const commands: Text = """
     log          the rounds so far, with only their shoves until the game ends
     say TEXT     talk to your own team
     who, rules, help, quit
+  A line of over {max_line_size} bytes is ignored.
 
   """
 

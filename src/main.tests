@@ -375,6 +375,7 @@ test "the help and the rules can be read before and after joining" with scenario
     expect send("ann", "help\nrules") == help.greeting + help.commands + help.rules
     _ = join("ann", "skye top")
     expect send("ann", "help\nrules") == help.commands + help.rules
+    expect help.commands.contains("over 512 bytes")
   })
 }
 

@@ -3,13 +3,11 @@ import net
 import shared_state
 import tasks
 import server/listener
-import ./command { Command }
+import ./command { Command, max_line_size }
 import ./help
 import ./outbox
 import ./screen
 import ./state { Seat, Shared }
-
-const max_line_size = 512
 
 pub const options: listener.Options = listener.Options {
   idle_timeout: 10m,  // This is long enough to read the rules before joining.
@@ -36,10 +34,15 @@ pub fn handle_connection(edit connection: listener.Connection) {
 // Returns none if the connection should close.
 fn wait_for_join(edit connection: listener.Connection) -> Member? {
   source = connection.source()
+  var reader = Reader {}
   loop {
     connection.mark_idle()
-    line = connection.read_line(max_line_size)
-    match understand(edit connection, line) else continue {
+    line = connection.read_line(max_line_size) catch :too_long {
+      reader.drop_long_line(edit connection)
+      continue
+    }
+
+    match reader.understand(edit connection, line) else continue {
       :join(join) => {
         welcome = shared_state.change(
           Shared,
@@ -65,6 +68,7 @@ fn wait_for_join(edit connection: listener.Connection) -> Member? {
 
 fn play(edit connection: listener.Connection, seat: Seat) {
   id = seat.player.id
+  var reader = Reader {}
   loop {
     output = shared_state.change(Shared, (state, _) => state.outboxes.collect(id))
     connection.send(output.text)
@@ -75,9 +79,12 @@ fn play(edit connection: listener.Connection, seat: Seat) {
       max_line_size,
       outbox.signal(id),
       () => shared_state.read(Shared, state => state.outboxes.has_output(id)),
-    ) else continue
+    ) catch :too_long {
+      reader.drop_long_line(edit connection)
+      continue
+    }
 
-    match understand(edit connection, line) else continue {
+    match reader.understand(edit connection, line else continue) else continue {
       :join(_) => refuse(edit connection, "You're already on an island.")
       :act(action) => shared_state.change(Shared, (state, tx) => state.act(edit tx, seat, action))
       :help => connection.send(help.commands)
@@ -87,8 +94,22 @@ fn play(edit connection: listener.Connection, seat: Seat) {
   }
 }
 
-// Returns none for a blank line, or for a mistake, which it explains to the player.
-fn understand(edit connection: listener.Connection, line: [u8]) -> Command? {
+// A line that's too long is dropped a piece at a time, and not by `skip_line`, which would hold up
+// the player's messages until the line ended.
+type Reader { is_in_long_line: Bool = false }
+
+// Drops what has arrived of the line. Its ending stays, so the next line that's read is its rest.
+fn Reader.drop_long_line(edit self, edit connection: listener.Connection) {
+  connection.skip(connection.buffered().find_or_end('\n'))
+  if @is_in_long_line { return }
+  @is_in_long_line = true
+  refuse(edit connection, "That line is over {max_line_size} bytes, so it was ignored.")
+}
+
+// Returns none for the rest of a long line, for a blank line, or for a mistake, which it explains
+// to the player.
+fn Reader.understand(edit self, edit connection: listener.Connection, line: [u8]) -> Command? {
+  if replace(edit @is_in_long_line, false) { return none }
   text = line.utf8_lossy()
   if text.is_blank() { return none }
   command.parse(text) catch mistake {
@@ -107,7 +128,6 @@ pub fn send_goodbye(socket: net.Conn, reason: listener.EndReason) {
     :full => _ = Net.write(socket, "The server is full.\n")
     :draining => _ = Net.write(socket, "The server is stopping.\n")
     :idle => _ = Net.write(socket, "You were silent for too long.\n")
-    :too_long => _ = Net.write(socket, "That line was too long.\n")
-    :stopped(_) | :closed | :aborted => {}
+    :too_long | :stopped(_) | :closed | :aborted => {}
   }
 }
