@@ -7,6 +7,7 @@ import ./grid
 import ./help
 
 const no_team = "No. That face has no team. Join without a key to start one.\n"
+const already_on = "No. You're already on an island. To play on another, quit and connect again.\n"
 const under_is_back = "The under team is back.\n"
 
 fn nobody_on(face: Str) -> Text {
@@ -53,7 +54,7 @@ test "a face that has a team takes only that team's key" with scenarios {
     expect reply.is_closed()
 
     expect send("spy2", "look").ends_with("No. First: join ISLAND top|under NAME\n")
-    expect send("cy", "join skye top cy") == "No. You're already on an island.\n"
+    expect send("cy", "join skye top cy") == already_on
     expect send("lost", "join skey top bob {top_key}") == help.greeting + no_team
   })
 }
@@ -1192,6 +1193,38 @@ test "whoever comes and goes, each player in a game knows whether the other team
           == (is_under_way and not faces_on.has(witness.face.other()))
       }
     }
+  })
+}
+
+const game_is_over =
+  "No. That game is over, but someone is still on its island. Pick another name.\n"
+
+test "a join with no key is told that the game is over, until everyone has left" with scenarios {
+  with_server(() => {
+    (key, _) = play_the_usual_game()
+    _ = send("ann", "quit")
+    close("ann")
+    _ = receive("eve")
+    for face in Face.all { expect send("eve", "join skye {face} eve") == game_is_over }
+    expect send("cy", "join mull top cy") == already_on
+
+    reply = write_bytes("spy", "join skye under spy {key}\n", 1s)
+    expect reply.bytes().ends_with("No. That isn't the key of a team on that face.\n")
+    expect reply.is_closed()
+    expect join("ann", "skye top", key) == key
+
+    for player in ["ann", "cy"] { _ = send(player, "quit") }
+    expect send("eve", "join skye top eve").contains("Round 1 of 20")
+  })
+}
+
+test "a join with no key for the computer's face is told that the game is over too" with scenarios {
+  with_server(() => {
+    key = join("ann", "skye top")
+    _ = send("ann", "rival easy")
+    _ = play_out("ann")
+    expect send("eve", "join skye under eve") == help.greeting + game_is_over
+    expect send("eve", "join skye under eve {key}") == computers_face
   })
 }
 
