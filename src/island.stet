@@ -9,7 +9,7 @@ import ./face { Both, Face }
 import ./game { Game }
 import ./move { Move }
 import ./screen
-import ./team { Player, Source, Team }
+import ./team { JoinRefusal, Player, Source, Team }
 import ./terrain
 
 pub type Island {
@@ -201,6 +201,12 @@ pub fn Island.ending(self, name: Str) -> Ending? {
   }
 }
 
+// Why a join is turned away, if it is. A finished game takes no newcomers on either face.
+pub spec fn Island.refusal(self, join: command.Join) -> JoinRefusal? {
+  if @game.rounds_played == 20 and join.key is none { return :game_is_over }
+  @teams.on(join.face).refusal(join.key)
+}
+
 pub fn Island.admit(
   edit self,
   join: command.Join,
@@ -210,9 +216,9 @@ pub fn Island.admit(
 ) -> List<Message> {
   claim @game == old @game and gives_full_time(old self, self, now)
 
-  // Only the key and size of the team that's asked for decide who gets in, and they join only that.
+  // A player is refused for just the right reason, or else joins only the team that's asked for.
   spec team = (old @teams).on(join.face)
-  claim if team.refusal(join.key) is some(refusal) {
+  claim if (old self).refusal(join) is some(refusal) {
     fails reason and reason == refusal and identical(self, old self)
   } else {
     succeeds and @teams.on(join.face).players == team.players + [player]

@@ -1228,6 +1228,27 @@ test "a join with no key for the computer's face is told that the game is over t
   })
 }
 
+test "a seated player's every join gets the one refusal and nothing else, in every round"
+    with scenarios {
+  with_server(() => {
+    (own, rivals) = (join("ann", "skye top"), join("cy", "skye under"))
+    joins = [
+      "x top ann",
+      "skye top ann {own}",
+      "skye under ann {rivals}",
+      "",
+      "x left ann",
+      "x top a:b",
+    ]
+    for played in 0..=20 {
+      for player in ["ann", "cy"] { _ = receive(player) }
+      for rest in joins { expect send("ann", "join {rest}") == already_on }
+      expect receive("cy") == ""
+      play_rounds([("pass", if played == 0 { "house c6" } else { "pass" })])
+    }
+  })
+}
+
 const too_long = "No. That line is over 512 bytes, so it was ignored.\n"
 
 // Sends part of a line, or several, and returns what arrives within a second.

@@ -79,14 +79,14 @@ pub fn State.welcome(edit self, edit tx: Tx, join: Join, source: Source) -> Welc
 fn State.join(edit self, edit tx: Tx, join: Join, source: Source) -> Seat {
   claim if succeeds { old @next_player_id <= result.player.id < @next_player_id }
 
-  // Only the team that's asked for can turn a player away, whatever is on the other islands.
-  spec team = if (old @islands).get(join.island) is some(island) {
-    island.teams.on(join.face)
+  // Only the island that's asked for can turn a player away, whatever is on the others.
+  spec refusal = if (old @islands).get(join.island) is some(island) {
+    island.refusal(join)
   } else {
-    Team()
+    Team().refusal(join.key)
   }
 
-  claim fails == (team.refusal(join.key) is not none)
+  claim fails == (refusal is not none)
 
   // A new team's key can't be guessed.
   claim before Island.admit(_, _, _, key, _) {

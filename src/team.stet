@@ -28,6 +28,7 @@ pub table JoinRefusal | reason: Str {
   no_team             | "That face has no team. Join without a key to start one."
   wrong_key           | "That isn't the key of a team on that face."
   team_is_full        | "That team is full."
+  game_is_over        | "That game is over, but someone is still on its island. Pick another name."
 }
 
 pub fn Team.new() -> Team { Team {} }
