@@ -47,7 +47,8 @@
 - When the last player leaves, a game that's under way is kept for an hour. One that has had no
   round played is forgotten at once. The computer doesn't count as a player.
 - If the clock finishes a game after everyone has left, its ending's hour runs from when they left.
-- A player who's on an island is refused every `join`, even one that asks for an ending.
+- A player who's on an island gets the same refusal for every `join`, even one that's mistyped or asks
+  for an ending.
 - A team has up to 16 players. Anyone who can connect can start an island.
 - The server keeps up to 10,000 deserted games. Past that, the address that started the most of them
   loses the one that has been deserted longest. Players behind one proxy count as one address.

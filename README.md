@@ -115,7 +115,8 @@ the game ends, the other team is told when it has nobody on, and when it's back.
 
 When the last player leaves a finished game, its name is free at once, and its ending is kept for an
 hour. To see it, `join` your old face with your old key, even if a new game has the name. That seats
-you nowhere. While anyone is still on the finished island, your key seats you there instead.
+you nowhere. While anyone is still on the finished island, your key seats you there instead, and a
+`join` with no key is told to pick another name. To play on another island, quit and connect again.
 
 Games are kept only in memory, and the connection isn't encrypted.
 
@@ -148,6 +149,7 @@ Games are kept only in memory, and the connection isn't encrypted.
 - A team's key is 16 random bytes, and doesn't change while the team lasts. A face that has a key
   admits exactly those who give its key while there's room. A player's seat is on the face that
   admitted them, and they keep it until they leave. Nothing on other islands gets a join refused.
+- On a finished island, a join with no key is refused because the game is over, on either face.
 - A team whose last player leaves in round 1 leaves no key, order or clock behind, and the other team
   keeps its key and order. Any other team lasts as long as its island. A face with no team admits
   nobody who gives a key.

@@ -227,6 +227,8 @@ pub fn Island.admit(
   claim if succeeds and not team.is_founded() { @teams.on(join.face).has_key(fresh_key.bytes) }
   claim @teams.on(join.face.other()) == (old @teams).on(join.face.other())
 
+  if @game.is_over() and join.key is none { fail JoinRefusal.game_is_over }
+
   face = join.face
   is_new_team = not @teams.on(face).is_founded()
   was_away = @is_away(face)

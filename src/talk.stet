@@ -9,6 +9,8 @@ import ./outbox
 import ./screen
 import ./state { Seat, Shared }
 
+const already_on = "You're already on an island. To play on another, quit and connect again."
+
 pub const options: listener.Options = listener.Options {
   idle_timeout: 10m,  // This is long enough to read the rules before joining.
   shutdown_timeout: 4s,
@@ -42,7 +44,12 @@ fn wait_for_join(edit connection: listener.Connection) -> Member? {
       continue
     }
 
-    match reader.understand(edit connection, line) else continue {
+    typed = reader.understand(line) catch mistake {
+      refuse(edit connection, mistake.advice)
+      continue
+    }
+
+    match typed else continue {
       :join(join) => {
         welcome = shared_state.change(
           Shared,
@@ -84,8 +91,17 @@ fn play(edit connection: listener.Connection, seat: Seat) {
       continue
     }
 
-    match reader.understand(edit connection, line else continue) else continue {
-      :join(_) => refuse(edit connection, "You're already on an island.")
+    typed = reader.understand(line else continue) catch mistake {
+      // Advice on how to write a join would only lead to this refusal.
+      refuse(
+        edit connection,
+        if mistake is :bad_join | :bad_name { already_on } else { mistake.advice },
+      )
+      continue
+    }
+
+    match typed else continue {
+      :join(_) => refuse(edit connection, already_on)
       :act(action) => shared_state.change(Shared, (state, tx) => state.act(edit tx, seat, action))
       :help => connection.send(help.commands)
       :rules => connection.send(help.rules)
@@ -106,16 +122,12 @@ fn Reader.drop_long_line(edit self, edit connection: listener.Connection) {
   refuse(edit connection, "That line is over {max_line_size} bytes, so it was ignored.")
 }
 
-// Returns none for the rest of a long line, for a blank line, or for a mistake, which it explains
-// to the player.
-fn Reader.understand(edit self, edit connection: listener.Connection, line: [u8]) -> Command? {
+// Returns none for the rest of a long line, or for a blank line.
+fn Reader.understand(edit self, line: [u8]) -> Command? {
   if replace(edit @is_in_long_line, false) { return none }
   text = line.utf8_lossy()
   if text.is_blank() { return none }
-  command.parse(text) catch mistake {
-    refuse(edit connection, mistake.advice)
-    none
-  }
+  command.parse(text)
 }
 
 fn refuse(edit connection: listener.Connection, reason: Str) {
