@@ -537,24 +537,34 @@ fn cut_off_in_last_round() -> (Text, Text) {
   keys
 }
 
-// Cy plays that last round and quits. Returns what the game's keys should get from then on.
-fn finish_and_quit() -> Text {
+// What `log` gives ann at the end of that game.
+fn anns_log() -> Text {
+  List
+    .filled_by(20, at => {
+      order = ["down f3", "house f4"].get(at) else "pass"
+      "Round {at + 1}. You: {order}. They: pass. Your score: {at}.\n"
+    })
+    .join("")
+}
+
+// Cy plays that last round and quits. Returns what her key and his should get from then on.
+fn finish_and_quit() -> (Text, Text) {
   _ = send("cy", "pass")
   ending = send("cy", "look")
   expect ending.contains("The top town") and ending.contains("The under town")
   expect ending.ends_with("The game is over. The top team wins, 19 to 0.\n")
-  _ = send("cy", "quit")
+  cys_log = send("cy", "log\nquit")
   close("cy")
-  "That game has ended.\n{ending}"
+  ("That game has ended.\n{ending}{anns_log()}", "That game has ended.\n{ending}{cys_log}")
 }
 
 test "a finished game's keys get its ending for an hour, and no seat" with scenarios {
   with_server(() => {
     (ann_key, cy_key) = cut_off_in_last_round()
-    ending = finish_and_quit()
+    (ending, cys_ending) = finish_and_quit()
     expect send("ann", "join skye top ann {ann_key}") == help.greeting + ending
     expect send("ann", "look") == "No. First: join ISLAND top|under NAME\n"
-    expect send("ann", "join skye under cy {cy_key}") == ending
+    expect send("ann", "join skye under cy {cy_key}") == cys_ending
     expect send("ann", "join skye under ann {ann_key}") == no_team
     expect send("ann", "join mull top ann {ann_key}") == no_team
     expect send("ann", "join mull top ann").contains("Round 1 of 20")
@@ -567,11 +577,23 @@ test "a finished game's keys get its ending for an hour, and no seat" with scena
   })
 }
 
+// What `log` gives at the end of a game in which nobody shoved or scored, and the top team's first
+// orders were `builds`. All the other orders were passes.
+fn quiet_log(face: Face, builds: [Text] = []) -> Text {
+  List
+    .filled_by(20, at => {
+      build = builds.get(at) else "pass"
+      orders = if face is :top { "You: {build}. They: pass." } else { "You: pass. They: {build}." }
+      "Round {at + 1}. {orders} Your score: 0.\n"
+    })
+    .join("")
+}
+
 test "each game under one name keeps its own ending, apart from the game that has the name now"
     with scenarios {
   with_server(() => {
     (ann_key, _) = cut_off_in_last_round()
-    ending = finish_and_quit()
+    (ending, _) = finish_and_quit()
     welcome = send("eve", "join skye top eve")
     expect welcome.contains("Round 1 of 20, top face: 0 of 0 houses")
     eve_key = key_in(welcome) else panic("eve couldn't join")
@@ -586,7 +608,8 @@ test "each game under one name keeps its own ending, apart from the game that ha
     }
 
     for player in ["eve", "fay"] { _ = send(player, "quit") }
-    expect send("ann", "join skye top eve {eve_key}").ends_with("It's a draw, at 0 each.\n")
+    expect send("ann", "join skye top eve {eve_key}")
+      .ends_with("It's a draw, at 0 each.\n{quiet_log(:top)}")
     expect send("ann", "join skye top ann {ann_key}") == ending
   })
 }
@@ -612,7 +635,8 @@ test "a game that the clock finishes with nobody there keeps its ending too" wit
     expect send("eve", "join skye under eve").contains("Round 1 of 20")
     wait(56m)
     reply = send("ann", "join skye top ann {key}")
-    expect reply.contains("That game has ended.") and reply.ends_with("wins, 19 to 0.\n")
+    expect reply.contains("That game has ended.")
+      and reply.ends_with("wins, 19 to 0.\n{anns_log()}")
     wait(2m)
     expect send("ann", "join skye top ann {key}") == no_team
   })
@@ -623,7 +647,8 @@ test "a player who comes back just as the rival finishes and quits sees the resu
     (key, _) = cut_off_in_last_round()
     lines = [("cy", "pass\nquit"), ("eve", "join skye top eve"), ("ann", "join skye top ann {key}")]
     replies = simulate(only: [], () => tasks.map(lines, ((player, line)) => send(player, line)))
-    expect (replies[2] + receive("ann")).ends_with("The top team wins, 19 to 0.\n")
+    log = if replies[2].contains("That game has ended.") { anns_log() } else { "" }
+    expect (replies[2] + receive("ann")).ends_with("The top team wins, 19 to 0.\n{log}")
   })
 }
 
@@ -845,11 +870,12 @@ test "a game against the computer waits for its people, and keeps its ending for
     expect send("ann", "join skye top ann {key}")
       .ends_with("Round 6 of 20, top face: 1 of 1 house supplied, score 4. Your move.\n")
     _ = play_out("ann")
-    ending = send("ann", "look\nquit")
+    ending = send("ann", "look")
     expect ending.ends_with("The under team wins, 84 to 19.\n")
+    log = send("ann", "log\nquit")
 
     expect send("late", "join skye top ann {key}")
-      == "{help.greeting}That game has ended.\n{ending}"
+      == "{help.greeting}That game has ended.\n{ending}{log}"
     expect send("late", "join skye under ann {key}") == no_team
   })
 }
@@ -873,7 +899,8 @@ test "an earlier game's key gets its ending, though the computer has that face n
     for player in ["ann", "cy"] { _ = send(player, "quit") }
     _ = send("eve", "join skye top eve\nrival easy")
     reply = send("late", "join skye under cy {key}")
-    expect reply.contains("That game has ended.") and reply.ends_with("It's a draw, at 0 each.\n")
+    expect reply.contains("That game has ended.")
+      and reply.ends_with("It's a draw, at 0 each.\n{quiet_log(:under)}")
     expect receive("eve") == ""
   })
 }
@@ -1246,6 +1273,52 @@ test "a seated player's every join gets the one refusal and nothing else, in eve
       expect receive("cy") == ""
       play_rounds([("pass", if played == 0 { "house c6" } else { "pass" })])
     }
+  })
+}
+
+test "a kept ending is followed by the log of its key's face" with scenarios {
+  with_server(() => {
+    (ann_key, cy_key) = (join("ann", "skye top"), join("cy", "skye under"))
+    play_rounds([("down f3", "house c6"), ("house f4", "down c6")])
+    for _ in 3..=19 { play_rounds([("pass", "pass")]) }
+    _ = send("ann", "pass")
+    close("ann")
+    _ = send("cy", "pass")
+    ending = "That game has ended.\n{send("cy", "look\nquit")}"
+    close("cy")
+    _ = send("eve", "join skye top eve\nrival easy\npass")
+
+    for (player, face, key, expected) in [
+      (
+        "ann",
+        "top",
+        ann_key,
+        [
+          "Round 1. You: down f3. They: house c6. Your score: 0.",
+          "Round 2. You: house f4. They: up c6. Your score: 1.",
+          "Round 20. You: pass. They: pass. Your score: 19.",
+        ],
+      ),
+      (
+        "cy",
+        "under",
+        cy_key,
+        [
+          "Round 1. You: house c6. They: up f3. Your score: 0.",
+          "Round 2. You: down c6. They: house f4. Your score: 0.",
+          "Round 20. You: pass. They: pass. Your score: 0.",
+        ],
+      ),
+    ] {
+      reply = send(player, "join skye {face} {player} {key}")
+      log = reply.strip_prefix(help.greeting + ending) else panic("that isn't the ending: {reply}")
+      lines = log.lines()
+      expect lines.size == 20
+      expect [lines[0], lines[1], lines[19]] == expected
+      expect send(player, "log") == "No. First: join ISLAND top|under NAME\n"
+    }
+
+    expect receive("eve") == ""
   })
 }
 
