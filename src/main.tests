@@ -676,7 +676,7 @@ fn play_to_the_end(finish: Finish, houses: Int) -> PastGame {
   PastGame { place: finish.place, keys: copy keys[..], left_at_ms, houses }
 }
 
-test "however games end, a key gets just its own game's ending, on its own face, for the hour" (
+test "however games end, a key gets just its own game's ending and its own face's log, for the hour" (
   finishes: [Finish; 3],
 ) with scenarios {
   with_short_turns(() => {
@@ -686,12 +686,14 @@ test "however games end, a key gets just its own game's ending, on its own face,
       wait(Duration.from_seconds(60 * finish.pause))
       for game in past {
         for place in Place.all {
-          for at, face in ["top", "under"] {
+          for at, face in Face.all {
             for key in game.keys {
               is_kept = checkpoint().at - game.left_at_ms < 1h.ms()
               reply = send("asker", "join {place} {face} ann {key}")
               if is_kept and place == game.place and key == game.keys[at] {
                 expect reply.contains("has ended.\n\nThe top town, with 0 of {game.houses} houses")
+                builds = List.filled_by(game.houses, row => "house a{row + 1}")
+                expect reply.cut_text("at 0 each.\n").1 == quiet_log(face, builds)
               } else {
                 expect reply.trim_prefix(help.greeting) == no_team
               }
