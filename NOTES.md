@@ -1,24 +1,17 @@
 # Notes
 
-## Open question
-- Should `log` show the other team's builds while the game is on? Its ticket asks for both teams'
-  orders at any time, but SPEC.md and rules 4 and 11 keep a town secret until the end, so they win.
-  Until then the log has `They: quiet.` for each round in which the other team didn't shove. That
-  includes a pass, since naming passes would show which rounds had builds, and calling a build `pass`
-  would be untrue. Once the game is over, it lists every order.
-
 ## Rules that must always hold
 1. Every column keeps its thickness: a step up on one face is exactly a step down on the other.
 2. Rain stands in every hollow, up to where it would spill, and nowhere else.
 3. A house scores if its people can walk to standing water, and never otherwise.
-4. Until the game ends, nothing that we're told depends on what the other team has built, or on
-   which order it has waiting.
+4. Until the game ends, nothing that we're told depends on what the other team has built, on its
+   score, or on which order it has waiting.
 5. Nobody gets onto our face without our team's key.
 6. Each team gets one turn a round, and neither face has an advantage.
 7. A key only seats a player in the team that it was made for, and a new team inherits nothing from
    one that left.
 8. A kept ending is shown only to someone with a key of that game, and shows nothing of any other
-   game.
+   game. The log that comes with it is that key's own face's.
 9. An order that names a round is never played in another.
 10. The computer's order never depends on our buildings, score, talk or waiting order.
 11. The computer plays by the same rules as we do, and its town is as secret as anyone's.

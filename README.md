@@ -114,9 +114,10 @@ After round 1, a team keeps its face even with nobody on, and passes whenever it
 the game ends, the other team is told when it has nobody on, and when it's back.
 
 When the last player leaves a finished game, its name is free at once, and its ending is kept for an
-hour. To see it, `join` your old face with your old key, even if a new game has the name. That seats
-you nowhere. While anyone is still on the finished island, your key seats you there instead, and a
-`join` with no key is told to pick another name. To play on another island, quit and connect again.
+hour. To see it, `join` your old face with your old key, even if a new game has the name. Your team's
+log follows it, and you're seated nowhere. While anyone is still on the finished island, your key
+seats you there instead, and a `join` with no key is told to pick another name. To play on another
+island, quit and connect again.
 
 Games are kept only in memory, and the connection isn't encrypted.
 
@@ -164,8 +165,9 @@ Games are kept only in memory, and the connection isn't encrypted.
   though a team that leaves in round 1 and joins again gets a new clock.
 - Once a clock has run out, the late team's orders change nothing until the round is played. It's the
   late team that's told "Time is up".
-- A kept ending is just what `look` showed of one finished game. A join gets it only by naming that
-  game's island, a face and that face's key, and then nobody is seated or sent anything else.
+- A kept ending is just what `look` and `log` showed of one finished game. A join gets it only by
+  naming that game's island, a face and that face's key. It gets that face's log, and nobody is
+  seated or sent anything else.
 
 **Where the proofs stop.** They say what's in a message and who may get it, but not when it's sent or
 that it arrives. A team can see whether its rival has ordered, how long that took, and who is

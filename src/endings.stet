@@ -6,7 +6,13 @@ import ./desertion { Desertion }
 import ./face { Both, Face }
 
 // The computer's face has no key.
-pub data Ending { island: Text, keys: Both<Text?>, text: Text, desertion: Desertion }
+pub data Ending {
+  island: Text,
+  keys: Both<Text?>,
+  text: Text,
+  logs: Both<Text>,
+  desertion: Desertion,
+}
 
 // What a join has to name to be shown an ending.
 data Credentials { island: Text, face: Face, key: Text }

@@ -8,6 +8,7 @@ fn Endings.keep_game(edit self, number: Int, started_by: Source, keyless: Face? 
     island: "skye",
     keys,
     text: "{number}",
+    logs: Both { top: "", under: "" },
     desertion: Desertion { started_by, left_at: Clock.monotonic() },
   })
 

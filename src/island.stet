@@ -185,10 +185,12 @@ pub fn Island.desertion(self) -> Desertion? {
 pub fn Island.ending(self, name: Str) -> Ending? {
   claim (result is not none) == (@game.is_over() and @deserted_at is not none)
 
-  // It has this game's keys, and just what `look` showed.
+  // It has this game's keys, and just what `look` and each face's `log` showed.
   claim if result is some(ending) {
     ending.island == name and every face: Face {
-      @teams.on(face).key == ending.keys.on(face) and ending.text == screen.picture(@game, face)
+      @teams.on(face).key == ending.keys.on(face)
+        and ending.text == screen.picture(@game, face)
+        and ending.logs.on(face) == screen.log(@game.log(face))
     }
   }
 
@@ -197,6 +199,7 @@ pub fn Island.ending(self, name: Str) -> Ending? {
     island: name,
     keys: Both { top: @teams.top.key, under: @teams.under.key },
     text: screen.ending(@game),
+    logs: Both { top: screen.log(@game.log(:top)), under: screen.log(@game.log(:under)) },
     desertion: try @desertion(),
   }
 }

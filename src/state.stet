@@ -51,7 +51,7 @@ spec fn is_seated(islands: Table<Text, Island>, name: Text, face: Face, id: Int)
 // Where a player is. Only `join` makes one.
 pub type Seat { island: Text, face: Face, pub readonly player: Player }
 
-pub type Welcome = seated(Seat) | game_ended(ending: Text)
+pub type Welcome = seated(Seat) | game_ended(ending: Text, log: Text)
 
 fn State.visit_tables(edit self, edit visitor: Visitor) {
   @islands.visit(edit visitor)
@@ -63,15 +63,21 @@ pub fn new(turn_time: Duration) -> SharedState<State> {
   shared_state.new(State { turn_time }, State.visit_tables)
 }
 
-// Answers a `join`. The key of a finished game gets its ending, whatever has the name now.
+// Answers a `join`. The key of a finished game gets its ending and its own face's log, whatever has
+// the name now.
 pub fn State.welcome(edit self, edit tx: Tx, join: Join, source: Source) -> Welcome {
   claim if (old @endings).find(join) is some(ending) {
-    succeeds and result == :game_ended(ending.text) and identical(self, old self)
+    succeeds
+      and result == :game_ended(ending.text, ending.logs.on(join.face))
+      and identical(self, old self)
   } else {
     fails or result is :seated(_)
   }
 
-  if @endings.find(join) is some(ending) { return :game_ended(ending.text) }
+  if @endings.find(join) is some(ending) {
+    return :game_ended(ending.text, ending.logs.on(join.face))
+  }
+
   :seated(@join(edit tx, join, source))
 }
 

@@ -62,7 +62,7 @@ fn wait_for_join(edit connection: listener.Connection) -> Member? {
 
         match welcome {
           :seated(seat) => return Member { seat }
-          :game_ended(ending) => connection.send("That game has ended.\n{ending}")
+          :game_ended(ending, log) => connection.send("That game has ended.\n{ending}{log}")
         }
       }
       :act(_) => refuse(edit connection, "First: join ISLAND top|under NAME")
