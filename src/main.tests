@@ -324,6 +324,7 @@ fn eventful_game(face: Str, other: Str, rival_moves: [Str]) -> (Text, Text) {
     // The spy runs out of time in round 8, and the rival in round 9.
     if round != 9 { _ = send("rival", move) }
     heard += send("spy", "look\nwater\nlog\nwho\ntry house d4\nsay hello\nhelp\nrules")
+    heard += send("spy", "join x {other} spy\njoin\nrival easy\njion\n20 pass\n{"x".repeat(600)}")
     heard += send("stranger", "join skye {other} stranger\nlook\nwho")
     if round != 8 { heard += send("spy", "pass") }
     if round is 8 | 9 { wait(11s) }
