@@ -1,12 +1,14 @@
 // One game. In each round both teams give an order, the two are played together, and then it rains.
 //
-// The towns are private to this module. Other code sees one face at a time, as a View or a log.
-import ./face { Both, Face }
+// The towns are private to this module. Other code sees one face at a time, as a View or a log, and
+// main.stet says which code may.
+import ./face { Face }
 import ./grid { Cell }
 import ./land { Building, Land, Town, empty_town, is_after_rain }
 import ./move { Move, Refusal }
 import ./rain
 import ./rock { Heights, Rock, Shove, can_shove, thickness }
+import ./secrets { Secrets }
 
 pub const round_count = 20
 
@@ -16,7 +18,7 @@ pub data Turn { move: Move, score: Int }
 // Each order is as its own face sees it. The oldest turn comes first.
 data Side { town: Town = empty_town, score: Int = 0, order: Move? = none, turns: List<Turn> = [] }
 
-pub type Game { rock: Rock, sides: Both<Side>, pub readonly rounds_played: Size = 0 }
+pub type Game { rock: Rock, sides: Secrets<Side>, pub readonly rounds_played: Size = 0 }
   claim @rounds_played <= round_count
   claim every face: Face { @sides.on(face).turns.size == @rounds_played }
   claim every face: Face {
@@ -54,7 +56,7 @@ pub fn Game.new(rock: Rock) -> Game {
     side.score == 0 and side.order is none and every building in side.town { building is none }
   }
 
-  Game { rock, sides: Both { top: Side {}, under: Side {} } }
+  Game { rock, sides: Secrets(top: Side {}, under: Side {}) }
 }
 
 pub fn Game.is_over(self) -> Bool {
@@ -146,7 +148,7 @@ pub fn Game.order(edit self, face: Face, move: Move) fails Refusal {
   claim @sides.on(face) == if succeeds { Side { ..before, order: move } } else { before }
 
   if @refusal(face, move) is some(refusal) { fail refusal }
-  @sides.on(face).order = move
+  @sides.set(face, Side { ..@sides.on(face), order: move })
 }
 
 pub fn Game.without_order(self, face: Face) -> Game {
@@ -155,7 +157,7 @@ pub fn Game.without_order(self, face: Face) -> Game {
   claim result.sides.on(face) == Side { ..@sides.on(face), order: none }
 
   var game = copy self
-  game.sides.on(face).order = none
+  game.sides.set(face, Side { ..@sides.on(face), order: none })
   game
 }
 
@@ -222,13 +224,13 @@ pub fn Game.after_round(self) -> Game {
   }
 
   var rock = copy @rock
-  if shove_in(@sides.top.order) is some(shove) { rock.shove(:top, shove) }
-  if shove_in(@sides.under.order) is some(shove) { rock.shove(:under, shove) }
+  if shove_in(@sides.on(:top).order) is some(shove) { rock.shove(:top, shove) }
+  if shove_in(@sides.on(:under).order) is some(shove) { rock.shove(:under, shove) }
 
-  sides = Both {
-    top: @sides.top.after_round(rock.heights(:top)),
-    under: @sides.under.after_round(rock.heights(:under)),
-  }
+  sides = Secrets(
+    top: @sides.on(:top).after_round(rock.heights(:top)),
+    under: @sides.on(:under).after_round(rock.heights(:under)),
+  )
 
   Game { rock, sides, rounds_played: @rounds_played + 1 }
 }
@@ -288,8 +290,8 @@ fn Side.after_round(self, ground: Heights) -> Side {
 spec fn are_swapped(a: Game, b: Game) -> Bool {
   a.rock.heights(:top) == b.rock.heights(:under)
     and a.rounds_played == b.rounds_played
-    and a.sides.top == b.sides.under
-    and a.sides.under == b.sides.top
+    and a.sides.on(:top) == b.sides.on(:under)
+    and a.sides.on(:under) == b.sides.on(:top)
 }
 
 pub proof fn faces_look_alike(a: Game, b: Game, face: Face, move: Move) {

@@ -10,10 +10,20 @@ import ./endings { Endings }
 import ./game { Game }
 import ./island { Island }
 import ./outbox { Outboxes }
+import ./secrets { Secrets }
 import ./state { Shared }
 import ./talk
 
 // The towns are only looked at in the methods that secrecy.stet covers, and once the game is over.
+claim never uses Secrets.on except [
+  Island.admit,
+  Island.remove,
+  Island.act,
+  Island.time_out,
+  Island.ending,
+]
+
+claim never uses Game.log except [Island.act, Island.ending]
 claim never uses Game.view except [Island.admit, Island.act, Island.time_out, Island.ending]
 claim never uses Game.refusal except [Island.act]
 
