@@ -144,6 +144,10 @@ Games are kept only in memory, and the connection isn't encrypted.
   waiting order, talk or key. That covers joining, leaving, orders, refusals, timeouts, `try`,
   `look`, `water`, `log`, `say`, `who` and `rival`. It holds against the computer too: only its
   shoves are felt.
+- No other code looks at a town, a score or an order before the end, whatever the command or round.
+  The proofs refuse a change that does, whether through a map, the log or some new way to read a game.
+- A connection acts only from the seat that it was given, and collects only that seat's messages. So
+  it can't ask the island for the other face's map or log.
 - Asking for the log changes nothing on the island, and its one reply is for the player who asked.
 - A message is queued only for the player that it names, or for the team that it names on its own
   island.
@@ -173,14 +177,14 @@ Games are kept only in memory, and the connection isn't encrypted.
 that it arrives. A team can see whether its rival has ordered, how long that took, and who is
 connected. The computer repeats itself, so its town can be worked out from an earlier game with the
 same island name. The proofs don't rule out an internal error (a panic), which would undo the change
-that it happened in.
+that it happened in. They rely on src/secrets.stet giving just one way to read a team's secrets.
 
 **Only tested:**
 - That every message that's due is sent, and goes from its player's queue to that player's socket,
-  and that the island is given the command that a player typed, from that player's own seat.
-- That nothing else in the server gives a secret away, such as by sending a team its rival's log. Two
-  tests play games in which the rival builds and scores differently, and compare every byte that the
-  other team is sent.
+  and that the island is given the command that a player typed.
+- That no copy of a team's messages or secrets is put aside by the code that may read them, and sent
+  some other way. Two tests play games in which the rival builds and scores differently, and compare
+  every byte that the other team is sent.
 - Reading commands, the drawing of maps, the words that report a shove, previews, the ending,
   turning the log's entries into lines, and that `water` shows a shortest walk.
 - Which order the computer picks. Easy is compared with its rule, worked out by `try`. From each

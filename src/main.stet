@@ -27,6 +27,22 @@ claim never uses Game.log except [Island.act, Island.ending]
 claim never uses Game.view except [Island.admit, Island.act, Island.time_out, Island.ending]
 claim never uses Game.refusal except [Island.act]
 
+// Each of those has one caller, whose claims say what it may ask for and where the answer goes.
+claim never uses Island.admit except [state.State.join]
+claim never uses Island.remove except [state.State.leave]
+claim never uses Island.act except [state.State.act]
+claim never uses Island.time_out except [state.State.tick]
+claim never uses Island.ending except [state.State.forget_if_due]
+
+// A connection acts only from the seat that it was given, and collects only that seat's messages.
+claim before state.State.act(_, _, seat, _) inside talk.handle_connection {
+  any state.State.join returned given { given == seat }
+}
+
+claim before Outboxes.collect(_, id) inside talk.handle_connection {
+  any state.State.join returned given { given.player.id == id }
+}
+
 // Whatever reaches a player's outbox was addressed to them.
 claim never uses Outboxes.add except [state.State.deliver]
 

@@ -99,7 +99,8 @@ fn State.join(edit self, edit tx: Tx, join: Join, source: Source) -> Seat {
     last Random.bytes(16) returned drawn and key == codec.hex(drawn)
   }
 
-  // The seat is the one that the player's key admitted them to.
+  // The seat is the one that the player's key admitted them to, and no other is tried.
+  claim before Island.admit(_, asked, _, _, _) { asked == join }
   claim if succeeds {
     result.island == join.island
       and result.face == join.face

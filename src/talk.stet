@@ -74,6 +74,8 @@ fn wait_for_join(edit connection: listener.Connection) -> Member? {
 }
 
 fn play(edit connection: listener.Connection, seat: Seat) {
+  claim never uses state.State.join  // A second seat could be on the other face.
+
   id = seat.player.id
   var reader = Reader {}
   loop {
