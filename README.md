@@ -88,7 +88,8 @@ island in use once you've left.
 | `look`, `water` | See your map, or each pool's height and each house's walk |
 | `log` | List the rounds so far, during the game or after it |
 | `say TEXT` | Talk to your own team |
-| `who`, `rules`, `help`, `quit` | |
+| `who` | List the players on both faces |
+| `rules`, `help`, `quit` | Read the rules, list the commands, or leave |
 
 Any teammate can give or change the order until the round is played. Once one team has ordered, the
 other has three minutes, or it passes. The server's `--turn-time 30s` changes that. A refusal begins
@@ -175,7 +176,8 @@ Games are kept only in memory, and the connection isn't encrypted.
 
 **Where the proofs stop.** They say what's in a message and who may get it, but not when it's sent or
 that it arrives. A team can see whether its rival has ordered, how long that took, and who is
-connected. The computer repeats itself, so its town can be worked out from an earlier game with the
+connected. So a round that takes the whole turn time shows that the rival built nothing.
+The computer repeats itself, so its town can be worked out from an earlier game with the
 same island name. The proofs don't rule out an internal error (a panic), which would undo the change
 that it happened in. They rely on src/secrets.stet giving just one way to read a team's secrets.
 
