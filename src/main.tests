@@ -1,45 +1,9 @@
-// These tests run the real main on a simulated network and clock, so a wait takes no time and a
-// race can be repeated.
-import tasks
 import server/scenarios { checkpoint, close, send_sigterm, wait, write_bytes }
 import ./face { Both, Face }
 import ./grid
 import ./help
-
-const no_team = "No. That face has no team. Join without a key to start one.\n"
-const already_on = "No. You're already on an island. To play on another, quit and connect again.\n"
-const under_is_back = "The under team is back.\n"
-
-fn nobody_on(face: Str) -> Text {
-  "The {face} team has nobody on. Its key can bring it back, and it passes whenever its time runs "
-    + "out.\n"
-}
-
-fn with_server(scenario: fn()) {
-  scenarios.run(main, settings: ["--listen", "127.0.0.1:8090"], scenario)
-}
-
-fn with_short_turns(scenario: fn()) {
-  scenarios.run(main, settings: ["--listen", "127.0.0.1:8090", "--turn-time", "2s"], scenario)
-}
-
-// Sends a line on the named connection, which stays open, and returns what arrives within a second.
-fn send(connection: Str, line: Str) -> Text {
-  write_bytes(connection, "{line}\n", 1s).bytes().utf8_lossy()
-}
-
-fn receive(connection: Str) -> Text { send(connection, "") }
-
-// Returns the team's key from the reply to a join, or none if the join was refused.
-fn key_in(reply: Str) -> Text? {
-  line = try reply.lines().first_where(line => line.starts_with("Teammates join with:"))
-  copy try line.words().last()
-}
-
-// Joins on a connection that has the player's name, and returns the team's key.
-fn join(player: Str, place: Str, key: Str = "") -> Text {
-  key_in(send(player, "join {place} {player} {key}")) else panic("{player} couldn't join")
-}
+import ./scenes/client { join, key_in, receive, send, send_at_once, send_part, with_server }
+import ./scenes/texts
 
 test "a face that has a team takes only that team's key" with scenarios {
   with_server(() => {
@@ -50,18 +14,22 @@ test "a face that has a team takes only that team's key" with scenarios {
 
     expect send("spy", "join skye top cy").contains("No. That face has a team.")
     reply = write_bytes("spy", "join skye top cy {under_key}\n", 1s)
-    expect reply.bytes() == "No. That isn't the key of a team on that face.\n"
+    expect reply.bytes() == texts.wrong_key
     expect reply.is_closed()
 
-    expect send("spy2", "look").ends_with("No. First: join ISLAND top|under NAME\n")
-    expect send("cy", "join skye top cy") == already_on
-    expect send("lost", "join skey top bob {top_key}") == help.greeting + no_team
+    expect send("spy2", "look").ends_with(texts.join_first)
+    expect send("cy", "join skye top cy") == texts.already_on
+    expect send("lost", "join skey top bob {top_key}") == help.greeting + texts.no_team
   })
 }
 
 test "of players who reach an empty face at once, only one gets it" with scenarios {
   with_server(() => {
-    replies = simulate(only: [], () => tasks.map_index(3, i => send("p{i}", "join skye top p{i}")))
+    replies = send_at_once([
+      ("p0", "join skye top p0"),
+      ("p1", "join skye top p1"),
+      ("p2", "join skye top p2"),
+    ])
     expect replies.count(reply => key_in(reply) is not none) == 1
   })
 }
@@ -76,7 +44,7 @@ test "an island is forgotten if everyone leaves before it's played" with scenari
 
 test "a visitor who quits in round 1 frees the face, and the other team's order waits"
     with scenarios {
-  with_short_turns(() => {
+  with_server(turn_time: 2s, () => {
     ann_key = join("ann", "skye top")
     _ = send("ann", "down f3")
     sam_key = join("sam", "skye under")
@@ -98,7 +66,7 @@ test "a visitor who quits in round 1 frees the face, and the other team's order 
 }
 
 test "a team that's cut off in round 1 leaves no key, order or clock behind" with scenarios {
-  with_short_turns(() => {
+  with_server(turn_time: 2s, () => {
     _ = join("ann", "skye top")
     sam_key = join("sam", "skye under")
     expect send("sam", "down a1") == "sam orders: down a1\n"
@@ -108,10 +76,10 @@ test "a team that's cut off in round 1 leaves no key, order or clock behind" wit
     expect send("ann", "look")
       .ends_with("Round 1 of 20, top face: 0 of 0 houses supplied, score 0. Your move.\n")
 
-    expect send("cy", "join skye under cy {sam_key}") == help.greeting + no_team
+    expect send("cy", "join skye under cy {sam_key}") == help.greeting + texts.no_team
     expect send("cy", "join skye under cy").ends_with("Your move.\n")
     reply = write_bytes("sam", "join skye under sam {sam_key}\n", 1s)
-    expect reply.bytes().ends_with("No. That isn't the key of a team on that face.\n")
+    expect reply.bytes().ends_with(texts.wrong_key)
     expect reply.is_closed()
 
     _ = send("cy", "pass")
@@ -132,7 +100,7 @@ test "a team outlasts one of its players in round 1, and all of them after it" w
     _ = receive("ann")
     _ = send("cy", "quit")
     close("cy")
-    expect receive("ann") == nobody_on("under")
+    expect receive("ann") == texts.nobody_on("under")
     expect send("sam", "join skye under sam").contains("No. That face has a team.")
     expect send("cy", "join skye under cy {key}").contains("Round 2 of 20, under face")
   })
@@ -142,8 +110,11 @@ test "a key that arrives as its team's last player quits never joins the next te
   with_server(() => {
     _ = join("ann", "skye top")
     key = join("sam", "skye under")
-    lines = [("sam", "quit"), ("di", "join skye under di {key}"), ("cy", "join skye under cy")]
-    replies = simulate(only: [], () => tasks.map(lines, ((player, line)) => send(player, line)))
+    replies = send_at_once([
+      ("sam", "quit"),
+      ("di", "join skye under di {key}"),
+      ("cy", "join skye under cy"),
+    ])
     seated = match (key_in(replies[1]), key_in(replies[2])) {
       (some(given), none) if given == key => "di"
       (none, some(given)) if given != key => "cy"
@@ -217,8 +188,8 @@ test "when teammates and rivals order at once, each team gets one turn" with sce
   with_server(() => {
     _ = join("bob", "skye top", join("ann", "skye top"))
     _ = join("cy", "skye under")
-    orders = [("ann", "house a1"), ("bob", "house a2"), ("cy", "house a3")]
-    _ = simulate(only: [], () => tasks.map(orders, ((player, order)) => send(player, order)))
+    orders: List<(Str, Text)> = [("ann", "house a1"), ("bob", "house a2"), ("cy", "house a3")]
+    _ = send_at_once(orders)
     for (player, _) in orders {
       _ = receive(player)
       expect send(player, "look").contains("face: 0 of 1 house supplied")
@@ -255,7 +226,7 @@ test "an order for a later round leaves the waiting order alone" with scenarios 
     expect send("ann", "2 house f4") == "ann orders: house f4\n"
     expect send("ann", "3 pass") == "No. That order is for round 3, and this is round 2.\n"
     for line in ["0 pass", "21 pass", "2", "2 look"] {
-      expect send("ann", line) == "No. That isn't a command. Try: help\n"
+      expect send("ann", line) == texts.not_a_command
     }
 
     expect send("ann", "try 2 pass") == "No. Give an order to try, as in: try house c4\n"
@@ -267,8 +238,7 @@ test "when teammates give one round's order at once, it's played once" with scen
   with_server(() => {
     _ = join("bo", "skye top", join("ann", "skye top"))
     _ = join("cy", "skye under")
-    orders = [("ann", "1 down f3"), ("bo", "1 down f3"), ("cy", "1 pass")]
-    _ = simulate(only: [], () => tasks.map(orders, ((player, order)) => send(player, order)))
+    _ = send_at_once([("ann", "1 down f3"), ("bo", "1 down f3"), ("cy", "1 pass")])
     _ = receive("ann")
     map = send("ann", "look")
     expect map.contains("3~") and map.contains("Round 2 of 20") and map.ends_with("Your move.\n")
@@ -346,7 +316,7 @@ test "nobody else can tell that a team is scoring, whoever joins, leaves or runs
     ("under", "top", ["down f3", "house f4", "house f2", "stair e3", "house d3", "cistern g3"]),
     ("top", "under", ["down c6", "house c5", "house c7", "stair d6", "house e6", "cistern b6"]),
   )
-  scenarios.run(main, settings: ["--listen", "127.0.0.1:8090", "--turn-time", "10s"], () => {
+  with_server(turn_time: 10s, () => {
     (beside_idle, idle_map) = eventful_game(face, other, moves[..1])
     (beside_busy, busy_map) = eventful_game(face, other, moves)
     expect idle_map.contains("Round 20 of 20, {other} face: 0 of 0 houses supplied, score 0.")
@@ -447,7 +417,7 @@ test "a rival's build, pass and timeout are all reported in the same words" with
 
 test "--turn-time sets how long a team has, in every round" with scenarios {
   seconds = each(5, 300)
-  scenarios.run(main, settings: ["--listen", "127.0.0.1:8090", "--turn-time", "{seconds}s"], () => {
+  with_server(turn_time: Duration.from_seconds(seconds), () => {
     _ = join("ann", "skye top")
     _ = join("cy", "skye under")
     for round in 1..=2 {
@@ -564,17 +534,17 @@ test "a finished game's keys get its ending for an hour, and no seat" with scena
     (ann_key, cy_key) = cut_off_in_last_round()
     (ending, cys_ending) = finish_and_quit()
     expect send("ann", "join skye top ann {ann_key}") == help.greeting + ending
-    expect send("ann", "look") == "No. First: join ISLAND top|under NAME\n"
+    expect send("ann", "look") == texts.join_first
     expect send("ann", "join skye under cy {cy_key}") == cys_ending
-    expect send("ann", "join skye under ann {ann_key}") == no_team
-    expect send("ann", "join mull top ann {ann_key}") == no_team
+    expect send("ann", "join skye under ann {ann_key}") == texts.no_team
+    expect send("ann", "join mull top ann {ann_key}") == texts.no_team
     expect send("ann", "join mull top ann").contains("Round 1 of 20")
 
     wait(59m)
     expect send("late", "join skye top ann {ann_key}") == help.greeting + ending
     wait(2m)
-    expect send("late", "join skye top ann {ann_key}") == no_team
-    expect send("late", "join skye under cy {cy_key}") == no_team
+    expect send("late", "join skye top ann {ann_key}") == texts.no_team
+    expect send("late", "join skye under cy {cy_key}") == texts.no_team
   })
 }
 
@@ -639,15 +609,18 @@ test "a game that the clock finishes with nobody there keeps its ending too" wit
     expect reply.contains("That game has ended.")
       and reply.ends_with("wins, 19 to 0.\n{anns_log()}")
     wait(2m)
-    expect send("ann", "join skye top ann {key}") == no_team
+    expect send("ann", "join skye top ann {key}") == texts.no_team
   })
 }
 
 test "a player who comes back just as the rival finishes and quits sees the result" with scenarios {
   with_server(() => {
     (key, _) = cut_off_in_last_round()
-    lines = [("cy", "pass\nquit"), ("eve", "join skye top eve"), ("ann", "join skye top ann {key}")]
-    replies = simulate(only: [], () => tasks.map(lines, ((player, line)) => send(player, line)))
+    replies = send_at_once([
+      ("cy", "pass\nquit"),
+      ("eve", "join skye top eve"),
+      ("ann", "join skye top ann {key}"),
+    ])
     log = if replies[2].contains("That game has ended.") { anns_log() } else { "" }
     expect (replies[2] + receive("ann")).ends_with("The top team wins, 19 to 0.\n{log}")
   })
@@ -680,7 +653,7 @@ fn play_to_the_end(finish: Finish, houses: Int) -> PastGame {
 test "however games end, a key gets just its own game's ending and its own face's log, for the hour" (
   finishes: [Finish; 3],
 ) with scenarios {
-  with_short_turns(() => {
+  with_server(turn_time: 2s, () => {
     var past = List<PastGame>()
     for number, finish in finishes {
       past.push(play_to_the_end(finish, number + 2))
@@ -696,7 +669,7 @@ test "however games end, a key gets just its own game's ending and its own face'
                 builds = List.filled_by(game.houses, row => "house a{row + 1}")
                 expect reply.cut_text("at 0 each.\n").1 == quiet_log(face, builds)
               } else {
-                expect reply.trim_prefix(help.greeting) == no_team
+                expect reply.trim_prefix(help.greeting) == texts.no_team
               }
             }
           }
@@ -776,7 +749,7 @@ test "an order that's waiting is played when the computer arrives" with scenario
 }
 
 test "no clock runs against the computer, and it mends a pool that's drained" with scenarios {
-  scenarios.run(main, settings: ["--listen", "127.0.0.1:8090", "--turn-time", "1s"], () => {
+  with_server(turn_time: 1s, () => {
     _ = join("ann", "skye top")
     _ = send("ann", "rival easy")
     wait(3s)
@@ -794,12 +767,9 @@ test "no clock runs against the computer, and it mends a pool that's drained" wi
   })
 }
 
-const face_is_taken = "No. The other face already has a team.\n"
-const computers_face = "No. The computer plays that face.\n"
-
 test "the computer takes only a face that has no team, and inherits no order" with scenarios {
   with_server(() => {
-    expect send("ann", "rival easy") == help.greeting + "No. First: join ISLAND top|under NAME\n"
+    expect send("ann", "rival easy") == help.greeting + texts.join_first
     _ = join("ann", "skye top")
     for line in ["rival", "rival medium", "rival easy now"] {
       expect send("ann", line) == "No. Write: rival easy|hard\n"
@@ -807,13 +777,13 @@ test "the computer takes only a face that has no team, and inherits no order" wi
 
     _ = join("sam", "skye under")
     _ = receive("ann")
-    expect send("ann", "rival hard") == face_is_taken
+    expect send("ann", "rival hard") == texts.face_is_taken
     expect receive("sam") == ""
 
     _ = send("sam", "down a1\nquit")
     _ = receive("ann")
     expect send("ann", "rival easy") == "The under team has arrived. It's the computer (easy).\n"
-    expect send("ann", "rival hard") == face_is_taken
+    expect send("ann", "rival hard") == texts.face_is_taken
     expect send("ann", "pass").contains(" 1 | 5 ")
   })
 }
@@ -828,7 +798,7 @@ test "nobody can join the computer, which goes when the people leave in round 1"
 
     _ = receive("cy")
     for offered in ["", key, "abc"] {
-      expect send("cy", "join skye under cy {offered}") == computers_face
+      expect send("cy", "join skye under cy {offered}") == texts.computers_face
     }
 
     for player in ["ann", "bo"] { _ = send(player, "quit") }
@@ -867,7 +837,7 @@ test "a game against the computer waits for its people, and keeps its ending for
     _ = send("ann", "rival easy\ndown f3\nhouse f4\npass\npass\npass")
     close("ann")
     expect send("sam", "join skye top sam").contains("No. That face has a team. Ask one of them")
-    expect send("sam", "join skye under sam") == computers_face
+    expect send("sam", "join skye under sam") == texts.computers_face
 
     wait(59m)
     expect send("ann", "join skye top ann {key}")
@@ -879,7 +849,7 @@ test "a game against the computer waits for its people, and keeps its ending for
 
     expect send("late", "join skye top ann {key}")
       == "{help.greeting}That game has ended.\n{ending}{log}"
-    expect send("late", "join skye under ann {key}") == no_team
+    expect send("late", "join skye under ann {key}") == texts.no_team
   })
 }
 
@@ -911,8 +881,8 @@ test "an earlier game's key gets its ending, though the computer has that face n
 test "of two calls for the computer and a join at once, only one gets the face" with scenarios {
   with_server(() => {
     _ = join("bo", "skye top", join("ann", "skye top"))
-    lines = [("ann", "rival easy"), ("bo", "rival hard"), ("cy", "join skye under cy")]
-    replies = simulate(only: [], () => tasks.map(lines, ((player, line)) => send(player, line)))
+    replies =
+      send_at_once([("ann", "rival easy"), ("bo", "rival hard"), ("cy", "join skye under cy")])
     expect replies.count(reply => reply.contains("No. ")) == 2
 
     winner = replies.find_where(reply => not reply.contains("No. ")) else panic("all were refused")
@@ -925,15 +895,12 @@ test "of two calls for the computer and a join at once, only one gets the face" 
 test "when teammates order as the computer arrives, their round is played once" with scenarios {
   with_server(() => {
     _ = join("di", "skye top", join("bo", "skye top", join("ann", "skye top")))
-    lines = [("ann", "1 down f3"), ("bo", "1 down f3"), ("di", "rival easy")]
-    _ = simulate(only: [], () => tasks.map(lines, ((player, line)) => send(player, line)))
+    _ = send_at_once([("ann", "1 down f3"), ("bo", "1 down f3"), ("di", "rival easy")])
     _ = receive("ann")
     map = send("ann", "look")
     expect map.contains("3~") and map.contains("Round 2 of 20") and map.ends_with("Your move.\n")
   })
 }
-
-const empty_log = "Nothing has been played yet.\n"
 
 // The answer to `log`, without anything that the player was sent before it.
 fn log_of(player: Str) -> Text {
@@ -952,16 +919,14 @@ fn play_rounds(rounds: [(Str, Str)]) {
 test "the log needs a seat, takes no more words, and is empty until a round is played"
     with scenarios {
   with_server(() => {
-    expect log_of("ann") == "No. First: join ISLAND top|under NAME\n"
+    expect log_of("ann") == texts.join_first
     _ = join("ann", "skye top")
     _ = join("cy", "skye under")
     _ = receive("ann")
-    expect send("ann", "LOG") == empty_log
+    expect send("ann", "LOG") == texts.empty_log
     _ = send("ann", "down f3")
-    expect send("ann", "LOG") == empty_log and log_of("cy") == empty_log
-    for line in ["log 3", "2 log"] {
-      expect send("ann", line) == "No. That isn't a command. Try: help\n"
-    }
+    expect send("ann", "LOG") == texts.empty_log and log_of("cy") == texts.empty_log
+    for line in ["log 3", "2 log"] { expect send("ann", line) == texts.not_a_command }
   })
 }
 
@@ -998,7 +963,7 @@ test "the log has the orders that were played, even if they canceled" with scena
 }
 
 test "a team that ran out of time has a pass in its log" with scenarios {
-  scenarios.run(main, settings: ["--listen", "127.0.0.1:8090", "--turn-time", "1s"], () => {
+  with_server(turn_time: 1s, () => {
     _ = join("ann", "skye top")
     _ = join("cy", "skye under")
     _ = send("cy", "down c6")
@@ -1067,7 +1032,7 @@ test "a finished game's log has every order, and the next game's is empty" with 
 
     for player in ["ann", "cy"] { _ = send(player, "quit") }
     _ = join("eve", "skye top")
-    expect log_of("eve") == empty_log
+    expect log_of("eve") == texts.empty_log
   })
 }
 
@@ -1075,11 +1040,10 @@ test "a log that's asked for as a round is played agrees with the news before it
   with_server(() => {
     _ = join("bo", "skye top", join("ann", "skye top"))
     _ = join("cy", "skye under")
-    lines = [("ann", "down f3"), ("cy", "down c6"), ("bo", "log")]
-    replies = simulate(only: [], () => tasks.map(lines, ((player, line)) => send(player, line)))
+    replies = send_at_once([("ann", "down f3"), ("cy", "down c6"), ("bo", "log")])
     played = "Round 1. You: down f3. They: up c6. Your score: 0.\n"
     (before, after) = replies[2].cut_text("Round 1 is played.")
-    expect before.contains(empty_log) != (after is some(rest) and rest.ends_with(played))
+    expect before.contains(texts.empty_log) != (after is some(rest) and rest.ends_with(played))
     expect log_of("bo") == played
   })
 }
@@ -1103,28 +1067,28 @@ test "a team is told when its rival has nobody on, and when it's back" with scen
     expect receive("ann") == ""
 
     _ = send("cy", "quit")
-    expect receive("ann") == nobody_on("under")
+    expect receive("ann") == texts.nobody_on("under")
     map = send("ann", "look")
-    expect send("bo", "join skye top bo {ann_key}").ends_with(nobody_on("under") + map)
+    expect send("bo", "join skye top bo {ann_key}").ends_with(texts.nobody_on("under") + map)
     expect receive("ann") == "bo joins the top team.\n"
     expect send("sam", "join skye under sam").contains("No. That face has a team.")
-    expect send("ann", "rival easy") == face_is_taken
+    expect send("ann", "rival easy") == texts.face_is_taken
 
     for player in ["cy", "di"] { close(player) }
     _ = join("cy", "skye under", cy_key)
-    expect receive("ann") == under_is_back and receive("bo") == under_is_back
+    expect receive("ann") == texts.under_is_back and receive("bo") == texts.under_is_back
     _ = join("di", "skye under", cy_key)
     expect receive("ann") == "" and receive("bo") == ""
   })
 }
 
 test "a team with nobody on passes when its time runs out, and is reported once" with scenarios {
-  scenarios.run(main, settings: ["--listen", "127.0.0.1:8090", "--turn-time", "1s"], () => {
+  with_server(turn_time: 1s, () => {
     _ = join("ann", "skye top")
     _ = join("cy", "skye under")
     play_rounds([("pass", "pass")])
     close("ann")
-    expect receive("cy") == nobody_on("top")
+    expect receive("cy") == texts.nobody_on("top")
     expect send("cy", "down c6") == "cy orders: down c6\n"
     wait(2s)
     news = receive("cy")
@@ -1158,10 +1122,9 @@ test "a key that arrives as its team's last player quits never leaves the rival 
     key = join("cy", "skye under")
     play_rounds([("pass", "pass")])
     _ = receive("ann")
-    lines = [("cy", "quit"), ("di", "join skye under di {key}")]
-    _ = simulate(only: [], () => tasks.map(lines, ((player, line)) => send(player, line)))
+    _ = send_at_once([("cy", "quit"), ("di", "join skye under di {key}")])
     heard = receive("ann")
-    expect heard == "" or heard == nobody_on("under") + under_is_back
+    expect heard == "" or heard == texts.nobody_on("under") + texts.under_is_back
   })
 }
 
@@ -1177,7 +1140,7 @@ fn Witness.hear(edit self, text: Str) {
       == if @thinks_rival_away {
         "The {@face.other()} team is back.\n"
       } else {
-        nobody_on(@face.other().name)
+        texts.nobody_on(@face.other().name)
       }
 
     @thinks_rival_away = not @thinks_rival_away
@@ -1188,7 +1151,7 @@ test "whoever comes and goes, each player in a game knows whether the other team
   deeds: [(Face, Deed); 15],  // One more could overfill a team.
 ) with scenarios {
   rounds = each(0, 1, 18)
-  with_short_turns(() => {
+  with_server(turn_time: 2s, () => {
     var keys = Both { top: join("ann", "skye top"), under: join("cy", "skye under") }
     var seated: List<Witness> = [
       Witness { name: "ann", face: :top },
@@ -1226,20 +1189,20 @@ test "whoever comes and goes, each player in a game knows whether the other team
   })
 }
 
-const game_is_over =
-  "No. That game is over, but someone is still on its island. Pick another name.\n"
-
 test "a join with no key is told that the game is over, until everyone has left" with scenarios {
   with_server(() => {
     (key, _) = play_the_usual_game()
     _ = send("ann", "quit")
     close("ann")
     _ = receive("eve")
-    for face in Face.all { expect send("eve", "join skye {face} eve") == game_is_over }
-    expect send("cy", "join mull top cy") == already_on
+    for face in Face.all {
+      expect send("eve", "join skye {face} eve") == texts.game_is_over
+    }
+
+    expect send("cy", "join mull top cy") == texts.already_on
 
     reply = write_bytes("spy", "join skye under spy {key}\n", 1s)
-    expect reply.bytes().ends_with("No. That isn't the key of a team on that face.\n")
+    expect reply.bytes().ends_with(texts.wrong_key)
     expect reply.is_closed()
     expect join("ann", "skye top", key) == key
 
@@ -1253,8 +1216,8 @@ test "a join with no key for the computer's face is told that the game is over t
     key = join("ann", "skye top")
     _ = send("ann", "rival easy")
     _ = play_out("ann")
-    expect send("eve", "join skye under eve") == help.greeting + game_is_over
-    expect send("eve", "join skye under eve {key}") == computers_face
+    expect send("eve", "join skye under eve") == help.greeting + texts.game_is_over
+    expect send("eve", "join skye under eve {key}") == texts.computers_face
   })
 }
 
@@ -1272,7 +1235,7 @@ test "a seated player's every join gets the one refusal and nothing else, in eve
     ]
     for played in 0..=20 {
       for player in ["ann", "cy"] { _ = receive(player) }
-      for rest in joins { expect send("ann", "join {rest}") == already_on }
+      for rest in joins { expect send("ann", "join {rest}") == texts.already_on }
       expect receive("cy") == ""
       play_rounds([("pass", if played == 0 { "house c6" } else { "pass" })])
     }
@@ -1318,18 +1281,11 @@ test "a kept ending is followed by the log of its key's face" with scenarios {
       lines = log.lines()
       expect lines.size == 20
       expect [lines[0], lines[1], lines[19]] == expected
-      expect send(player, "log") == "No. First: join ISLAND top|under NAME\n"
+      expect send(player, "log") == texts.join_first
     }
 
     expect receive("eve") == ""
   })
-}
-
-const too_long = "No. That line is over 512 bytes, so it was ignored.\n"
-
-// Sends part of a line, or several, and returns what arrives within a second.
-fn send_part(connection: Str, bytes: [u8]) -> Text {
-  write_bytes(connection, bytes, 1s).bytes().utf8_lossy()
 }
 
 test "neither a typo nor an overlong line closes the connection" with scenarios {
@@ -1338,7 +1294,7 @@ test "neither a typo nor an overlong line closes the connection" with scenarios 
     _ = join("ann", "skye top")
 
     reply = write_bytes("ann", "x".repeat(600), 1s)
-    expect reply.bytes() == too_long
+    expect reply.bytes() == texts.too_long
     expect not reply.is_closed()
   })
 }
@@ -1350,12 +1306,13 @@ test "a line can have 512 bytes, and a longer one costs its sender nothing" with
     _ = join("bo", "skye top", key)
     _ = send("ann", "down f3")
     _ = receive("bo")
-    expect send_part("ann", "say {"水".repeat(170)}{ending}") == too_long and receive("bo") == ""
+    expect send_part("ann", "say {"水".repeat(170)}{ending}") == texts.too_long
+      and receive("bo") == ""
 
     speech = "x".repeat(508)
     expect send_part("ann", "say {speech}{ending}") == "<ann> {speech}\n"
     expect receive("bo") == "<ann> {speech}\n"
-    expect send_part("ann", "say {speech}x{ending}") == too_long and receive("bo") == ""
+    expect send_part("ann", "say {speech}x{ending}") == texts.too_long and receive("bo") == ""
 
     _ = join("cy", "skye under")
     _ = send("cy", "pass")
@@ -1368,7 +1325,7 @@ test "no part of an overlong line is a command, before a join or after" with sce
   piece_size = each(1000, 513, 300, 1)
   with_server(() => {
     expect send("ann", "{"x".repeat(100_000)}\njoin skye top ann")
-      .starts_with("{help.greeting}{too_long}ann joins the top team.\n")
+      .starts_with("{help.greeting}{texts.too_long}ann joins the top team.\n")
 
     map = send("ann", "look")
     var heard = ""
@@ -1376,7 +1333,7 @@ test "no part of an overlong line is a command, before a join or after" with sce
       heard += send_part("ann", piece)
     }
 
-    expect heard == too_long + map
+    expect heard == texts.too_long + map
   })
 }
 
@@ -1406,7 +1363,7 @@ test "however lines arrive, each long one gets just a refusal, and holds up no m
       size = [3, 508, 511, 1022, 20_000][line.size] + line.slack
       unsent += "{" ".repeat((size - 3) * line.indent / 4)}who".pad_end(size)
       unsent += if line.has_crlf { "\r\n" } else { "\n" }
-      expected += if size > 512 { too_long } else { answer }
+      expected += if size > 512 { texts.too_long } else { answer }
 
       // The end of the line may wait, and arrive with the next.
       cut = unsent.size - [size / 2, 3, 2, 1, 0][line.cut]
