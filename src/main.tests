@@ -3,12 +3,14 @@ import ./face { Both, Face }
 import ./grid
 import ./help
 import ./scenes/client { join, key_in, receive, send, send_at_once, send_part, with_server }
+import ./scenes/games {
+  anns_opening, cys_opening, final_log, play_rounds, play_the_computer, seat_ann_and_cy,
+}
 import ./scenes/texts
 
 test "a face that has a team takes only that team's key" with scenarios {
   with_server(() => {
-    top_key = join("ann", "skye top")
-    under_key = join("cy", "skye under")
+    (top_key, under_key) = seat_ann_and_cy()
     expect top_key.size == 32 and top_key != under_key
     expect join("bob", "skye top", top_key) == top_key
 
@@ -96,7 +98,7 @@ test "a team outlasts one of its players in round 1, and all of them after it" w
     _ = send("di", "quit")
     expect receive("ann") == ""
 
-    for player in ["ann", "cy"] { _ = send(player, "pass") }
+    play_rounds(1)
     _ = receive("ann")
     _ = send("cy", "quit")
     close("cy")
@@ -150,13 +152,8 @@ test "a round is played once both teams have ordered" with scenarios {
 
 test "the first game in README.md plays as it's written" with scenarios {
   with_server(() => {
-    _ = join("ann", "skye top")
-    _ = join("cy", "skye under")
-    for (above, below) in [("down f3", "house c6"), ("house f4", "down c6")] {
-      _ = send("ann", above)
-      _ = send("cy", below)
-    }
-
+    _ = seat_ann_and_cy()
+    play_rounds(2, anns_opening, cys_opening)
     expect receive("ann") == """
 
       Round 2 is played. Your team: house f4. A rumble! The other side shoves c6 up.
@@ -220,9 +217,8 @@ test "a slower teammate's order for round 1 isn't played in round 2" with scenar
 
 test "an order for a later round leaves the waiting order alone" with scenarios {
   with_server(() => {
-    _ = join("ann", "skye top")
-    _ = join("cy", "skye under")
-    for player in ["cy", "ann"] { _ = send(player, "pass") }
+    _ = seat_ann_and_cy()
+    play_rounds(1, players: ("cy", "ann"))
     expect send("ann", "2 house f4") == "ann orders: house f4\n"
     expect send("ann", "3 pass") == "No. That order is for round 3, and this is round 2.\n"
     for line in ["0 pass", "21 pass", "2", "2 look"] {
@@ -398,8 +394,7 @@ test "a rival's build, pass and timeout are all reported in the same words" with
   with_server(() => {
     var reports = Set<Text>()
     for rival_line in ["house a1", "pass", "look"] {
-      _ = join("ann", "skye top")
-      _ = join("cy", "skye under")
+      _ = seat_ann_and_cy()
       _ = send("ann", "pass")
       _ = send("cy", rival_line)
       wait(181s)
@@ -418,8 +413,7 @@ test "a rival's build, pass and timeout are all reported in the same words" with
 test "--turn-time sets how long a team has, in every round" with scenarios {
   seconds = each(5, 300)
   with_server(turn_time: Duration.from_seconds(seconds), () => {
-    _ = join("ann", "skye top")
-    _ = join("cy", "skye under")
+    _ = seat_ann_and_cy()
     for round in 1..=2 {
       _ = send("ann", "pass")
       wait(Duration.from_seconds(seconds - 1))
@@ -456,10 +450,8 @@ test "no clock runs until there's a rival and an order" with scenarios {
 
 test "a deserted game waits an hour, and still takes only its own keys" with scenarios {
   with_server(() => {
-    key = join("ann", "skye top")
-    _ = join("cy", "skye under")
-    _ = send("ann", "house a1")
-    _ = send("cy", "pass")
+    (key, _) = seat_ann_and_cy()
+    play_rounds(1, ["house a1"])
     for player in ["ann", "cy"] { close(player) }
 
     wait(59m)
@@ -476,12 +468,8 @@ test "a deserted game waits an hour, and still takes only its own keys" with sce
 
 test "both teams see both towns at the end, and the name is free once they leave" with scenarios {
   with_server(() => {
-    _ = join("ann", "skye top")
-    _ = join("cy", "skye under")
-    for round in 0..20 {
-      _ = send("ann", ["down f3", "house f4"].get(round) else "pass")
-      _ = send("cy", if round == 0 { "stair h8" } else { "pass" })
-    }
+    _ = seat_ann_and_cy()
+    play_rounds(20, anns_opening, ["stair h8"])
 
     ending = send("cy", "look")
     expect ending.contains("4H") and ending.contains("5S")
@@ -495,27 +483,11 @@ test "both teams see both towns at the end, and the name is free once they leave
   })
 }
 
-// Plays 19 rounds, after which ann orders for the last and is cut off. Returns her key and cy's.
-fn cut_off_in_last_round() -> (Text, Text) {
-  keys = (join("ann", "skye top"), join("cy", "skye under"))
-  for round in 0..19 {
-    _ = send("ann", ["down f3", "house f4"].get(round) else "pass")
-    _ = send("cy", "pass")
-  }
-
+// Ann passes in the last round, which is still to be played, and is cut off.
+fn cut_off_in_last_round(anns: [Str], cys: [Str] = []) {
+  play_rounds(19, anns, cys)
   _ = send("ann", "pass")
   close("ann")
-  keys
-}
-
-// What `log` gives ann at the end of that game.
-fn anns_log() -> Text {
-  List
-    .filled_by(20, at => {
-      order = ["down f3", "house f4"].get(at) else "pass"
-      "Round {at + 1}. You: {order}. They: pass. Your score: {at}.\n"
-    })
-    .join("")
 }
 
 // Cy plays that last round and quits. Returns what her key and his should get from then on.
@@ -526,12 +498,14 @@ fn finish_and_quit() -> (Text, Text) {
   expect ending.ends_with("The game is over. The top team wins, 19 to 0.\n")
   cys_log = send("cy", "log\nquit")
   close("cy")
-  ("That game has ended.\n{ending}{anns_log()}", "That game has ended.\n{ending}{cys_log}")
+  anns_log = final_log(anns_opening, scores_from: 2)
+  ("That game has ended.\n{ending}{anns_log}", "That game has ended.\n{ending}{cys_log}")
 }
 
 test "a finished game's keys get its ending for an hour, and no seat" with scenarios {
   with_server(() => {
-    (ann_key, cy_key) = cut_off_in_last_round()
+    (ann_key, cy_key) = seat_ann_and_cy()
+    cut_off_in_last_round(anns_opening)
     (ending, cys_ending) = finish_and_quit()
     expect send("ann", "join skye top ann {ann_key}") == help.greeting + ending
     expect send("ann", "look") == texts.join_first
@@ -548,22 +522,11 @@ test "a finished game's keys get its ending for an hour, and no seat" with scena
   })
 }
 
-// What `log` gives at the end of a game in which nobody shoved or scored, and the top team's first
-// orders were `builds`. All the other orders were passes.
-fn quiet_log(face: Face, builds: [Text] = []) -> Text {
-  List
-    .filled_by(20, at => {
-      build = builds.get(at) else "pass"
-      orders = if face is :top { "You: {build}. They: pass." } else { "You: pass. They: {build}." }
-      "Round {at + 1}. {orders} Your score: 0.\n"
-    })
-    .join("")
-}
-
 test "each game under one name keeps its own ending, apart from the game that has the name now"
     with scenarios {
   with_server(() => {
-    (ann_key, _) = cut_off_in_last_round()
+    (ann_key, _) = seat_ann_and_cy()
+    cut_off_in_last_round(anns_opening)
     (ending, _) = finish_and_quit()
     welcome = send("eve", "join skye top eve")
     expect welcome.contains("Round 1 of 20, top face: 0 of 0 houses")
@@ -574,13 +537,10 @@ test "each game under one name keeps its own ending, apart from the game that ha
     expect send("eve", "who") == "The top team: eve\nThe under team: (nobody)\n"
 
     _ = join("fay", "skye under")
-    for _ in 0..20 {
-      for player in ["eve", "fay"] { _ = send(player, "pass") }
-    }
-
+    play_rounds(20, players: ("eve", "fay"))
     for player in ["eve", "fay"] { _ = send(player, "quit") }
     expect send("ann", "join skye top eve {eve_key}")
-      .ends_with("It's a draw, at 0 each.\n{quiet_log(:top)}")
+      .ends_with("It's a draw, at 0 each.\n{final_log()}")
     expect send("ann", "join skye top ann {ann_key}") == ending
   })
 }
@@ -588,7 +548,8 @@ test "each game under one name keeps its own ending, apart from the game that ha
 test "a key seats you on a finished island while anyone is there, and the hour starts after that"
     with scenarios {
   with_server(() => {
-    (key, _) = cut_off_in_last_round()
+    (key, _) = seat_ann_and_cy()
+    cut_off_in_last_round(anns_opening)
     _ = send("cy", "pass")
     wait(30m)
     expect join("ann", "skye top", key) == key
@@ -600,14 +561,15 @@ test "a key seats you on a finished island while anyone is there, and the hour s
 
 test "a game that the clock finishes with nobody there keeps its ending too" with scenarios {
   with_server(() => {
-    (key, _) = cut_off_in_last_round()
+    (key, _) = seat_ann_and_cy()
+    cut_off_in_last_round(anns_opening)
     close("cy")
     wait(181s)
     expect send("eve", "join skye under eve").contains("Round 1 of 20")
     wait(56m)
     reply = send("ann", "join skye top ann {key}")
     expect reply.contains("That game has ended.")
-      and reply.ends_with("wins, 19 to 0.\n{anns_log()}")
+      and reply.ends_with("wins, 19 to 0.\n{final_log(anns_opening, scores_from: 2)}")
     wait(2m)
     expect send("ann", "join skye top ann {key}") == texts.no_team
   })
@@ -615,39 +577,43 @@ test "a game that the clock finishes with nobody there keeps its ending too" wit
 
 test "a player who comes back just as the rival finishes and quits sees the result" with scenarios {
   with_server(() => {
-    (key, _) = cut_off_in_last_round()
+    (key, _) = seat_ann_and_cy()
+    cut_off_in_last_round(anns_opening)
     replies = send_at_once([
       ("cy", "pass\nquit"),
       ("eve", "join skye top eve"),
       ("ann", "join skye top ann {key}"),
     ])
-    log = if replies[2].contains("That game has ended.") { anns_log() } else { "" }
+    has_missed_it = replies[2].contains("That game has ended.")
+    log = if has_missed_it { final_log(anns_opening, scores_from: 2) } else { "" }
     expect (replies[2] + receive("ann")).ends_with("The top team wins, 19 to 0.\n{log}")
   })
 }
 
 type Place = skye | mull
-type Farewell = both_stay | top_leaves | both_leave
-type Pause = Int where 0 <= it <= 40  // in minutes
+type Farewell = both_stay | top_leaves | both_leave  // who's gone before the last round is played
+type Pause = Int where 0 <= it <= 40                 // in minutes
 data Finish { place: Place, farewell: Farewell, pause: Pause }
 data PastGame { place: Place, keys: List<Text>, left_at_ms: Int, houses: Int }
 
-// Plays a whole game, in which the top team builds `houses` houses, so that its ending is its own.
-fn play_to_the_end(finish: Finish, houses: Int) -> PastGame {
-  keys = [join("ann", "{finish.place} top"), join("cy", "{finish.place} under")]
-  for round in 1..=19 {
-    _ = send("ann", if round <= houses { "house a{round}" } else { "pass" })
-    _ = send("cy", "pass")
+const house_orders: [Str] = ["house a1", "house a2", "house a3", "house a4"]
+
+// Plays a game in which ann builds `house_count` houses, so that its ending is its own.
+fn Finish.play(self, house_count: Int) -> PastGame {
+  (ann_key, cy_key) = seat_ann_and_cy(@place.name)
+  builds = house_orders[..house_count]
+  if @farewell is :both_stay {
+    play_rounds(20, builds)
+    close("ann")
+  } else {
+    cut_off_in_last_round(builds)
+    if @farewell is :top_leaves { _ = send("cy", "pass") }
   }
 
-  _ = send("ann", "pass")
-  if finish.farewell is not :both_stay { close("ann") }
-  if finish.farewell is not :both_leave { _ = send("cy", "pass") }
-  if finish.farewell is :both_stay { close("ann") }
   close("cy")
   left_at_ms = checkpoint().at
   wait(4s)  // The clock plays the last round, if cy didn't.
-  PastGame { place: finish.place, keys: copy keys[..], left_at_ms, houses }
+  PastGame { place: @place, keys: [ann_key, cy_key], left_at_ms, houses: house_count }
 }
 
 test "however games end, a key gets just its own game's ending and its own face's log, for the hour" (
@@ -656,7 +622,7 @@ test "however games end, a key gets just its own game's ending and its own face'
   with_server(turn_time: 2s, () => {
     var past = List<PastGame>()
     for number, finish in finishes {
-      past.push(play_to_the_end(finish, number + 2))
+      past.push(finish.play(number + 2))
       wait(Duration.from_seconds(60 * finish.pause))
       for game in past {
         for place in Place.all {
@@ -666,8 +632,9 @@ test "however games end, a key gets just its own game's ending and its own face'
               reply = send("asker", "join {place} {face} ann {key}")
               if is_kept and place == game.place and key == game.keys[at] {
                 expect reply.contains("has ended.\n\nThe top town, with 0 of {game.houses} houses")
-                builds = List.filled_by(game.houses, row => "house a{row + 1}")
-                expect reply.cut_text("at 0 each.\n").1 == quiet_log(face, builds)
+                builds = house_orders[..game.houses]
+                expect reply.cut_text("at 0 each.\n").1
+                  == if face is :top { final_log(builds) } else { final_log(theirs: builds) }
               } else {
                 expect reply.trim_prefix(help.greeting) == texts.no_team
               }
@@ -679,17 +646,6 @@ test "however games end, a key gets just its own game's ending and its own face'
       close("asker")
     }
   })
-}
-
-// Gives each order in turn, and then passes to the end. Returns each round's reply.
-fn play_out(player: Str, orders: [Str] = []) -> List<Text> {
-  var replies = List<Text>()
-  for round in 0..20 {
-    replies.push(send(player, orders.get(round) else "pass"))
-    if replies[round].contains("The game is over.") { break }
-  }
-
-  replies
 }
 
 // What was felt in each of those rounds.
@@ -720,7 +676,7 @@ test "someone who's alone can play a whole game against easy" with scenarios {
       .contains("Rivals join with: join skye under NAME\nOr play the computer: rival easy|hard\n")
     expect send("ann", "rival easy") == "The under team has arrived. It's the computer (easy).\n"
 
-    replies = play_out("ann", ["down f3", "house f4"])
+    replies = play_the_computer("ann", anns_opening)
     expect replies[0].starts_with(
       "ann orders: down f3\n\nRound 1 is played. Your team: down f3. A rumble! The other side"
     )
@@ -742,7 +698,7 @@ test "an order that's waiting is played when the computer arrives" with scenario
         + "Round 1 is played. Your team: pass. A rumble! The other side shoves d7 down.\n"
     )
 
-    ending = play_out("cy")[18]
+    ending = play_the_computer("cy")[18]
     expect town_in(ending, "top") == "e1=H f2=H e3=C c4=H f5=H f6=H b7=H d7=H f8=H"
     expect ending.ends_with("The top team wins, 86 to 0.\n")
   })
@@ -758,7 +714,7 @@ test "no clock runs against the computer, and it mends a pool that's drained" wi
       .ends_with("Round 1 of 20, top face: 0 of 0 houses supplied, score 0. Your move.\n")
     expect send("ann", "2 pass") == "No. That order is for round 2, and this is round 1.\n"
 
-    replies = play_out("ann", ["pass", "up e1"])
+    replies = play_the_computer("ann", ["pass", "up e1"])
     for at, felt in tremors(replies) {
       expect felt == if at + 1 is 1 | 3 { "shoves e1 down" } else { "is quiet" }
     }
@@ -810,7 +766,7 @@ test "nobody can join the computer, which goes when the people leave in round 1"
 // Ann plays hard and leaves. Returns what she felt, and the computer's town and score.
 fn hards_game(orders: [Str]) -> (List<Text>, Text, Text) {
   _ = send("ann", "join skye top ann\nrival hard")
-  replies = play_out("ann", orders)
+  replies = play_the_computer("ann", orders)
   close("ann")
 
   [.., winner, _, _, high, _, low] =
@@ -842,7 +798,7 @@ test "a game against the computer waits for its people, and keeps its ending for
     wait(59m)
     expect send("ann", "join skye top ann {key}")
       .ends_with("Round 6 of 20, top face: 1 of 1 house supplied, score 4. Your move.\n")
-    _ = play_out("ann")
+    _ = play_the_computer("ann")
     ending = send("ann", "look")
     expect ending.ends_with("The under team wins, 84 to 19.\n")
     log = send("ann", "log\nquit")
@@ -863,17 +819,13 @@ test "the computer doesn't keep a deserted game past its hour" with scenarios {
 
 test "an earlier game's key gets its ending, though the computer has that face now" with scenarios {
   with_server(() => {
-    _ = join("ann", "skye top")
-    key = join("cy", "skye under")
-    for _ in 0..20 {
-      for player in ["ann", "cy"] { _ = send(player, "pass") }
-    }
-
+    (_, key) = seat_ann_and_cy()
+    play_rounds(20)
     for player in ["ann", "cy"] { _ = send(player, "quit") }
     _ = send("eve", "join skye top eve\nrival easy")
     reply = send("late", "join skye under cy {key}")
     expect reply.contains("That game has ended.")
-      and reply.ends_with("It's a draw, at 0 each.\n{quiet_log(:under)}")
+      and reply.ends_with("It's a draw, at 0 each.\n{final_log()}")
     expect receive("eve") == ""
   })
 }
@@ -908,20 +860,11 @@ fn log_of(player: Str) -> Text {
   send(player, "log")
 }
 
-// Ann and cy each give their order, in each round.
-fn play_rounds(rounds: [(Str, Str)]) {
-  for (anns, cys) in rounds {
-    _ = send("ann", anns)
-    _ = send("cy", cys)
-  }
-}
-
 test "the log needs a seat, takes no more words, and is empty until a round is played"
     with scenarios {
   with_server(() => {
     expect log_of("ann") == texts.join_first
-    _ = join("ann", "skye top")
-    _ = join("cy", "skye under")
+    _ = seat_ann_and_cy()
     _ = receive("ann")
     expect send("ann", "LOG") == texts.empty_log
     _ = send("ann", "down f3")
@@ -932,9 +875,8 @@ test "the log needs a seat, takes no more words, and is empty until a round is p
 
 test "the log goes only to its asker, who may have come back or joined late" with scenarios {
   with_server(() => {
-    key = join("ann", "skye top")
-    _ = join("cy", "skye under")
-    play_rounds([("down f3", "down c6"), ("house f4", "up a1"), ("pass", "down f3")])
+    (key, _) = seat_ann_and_cy()
+    play_rounds(3, anns_opening, ["down c6", "up a1", "down f3"])
     expected = """
       Round 1. You: down f3. They: up c6. Your score: 0.
       Round 2. You: house f4. They: down a1. Your score: 1.
@@ -953,9 +895,8 @@ test "the log goes only to its asker, who may have come back or joined late" wit
 
 test "the log has the orders that were played, even if they canceled" with scenarios {
   with_server(() => {
-    _ = join("ann", "skye top")
-    _ = join("cy", "skye under")
-    play_rounds([("up h8\n1 UP A1\n2 down b2", "up a1")])
+    _ = seat_ann_and_cy()
+    play_rounds(1, ["up h8\n1 UP A1\n2 down b2"], ["up a1"])
     for player in ["ann", "cy"] {
       expect log_of(player) == "Round 1. You: up a1. They: down a1. Your score: 0.\n"
     }
@@ -964,8 +905,7 @@ test "the log has the orders that were played, even if they canceled" with scena
 
 test "a team that ran out of time has a pass in its log" with scenarios {
   with_server(turn_time: 1s, () => {
-    _ = join("ann", "skye top")
-    _ = join("cy", "skye under")
+    _ = seat_ann_and_cy()
     _ = send("cy", "down c6")
     wait(2s)
     expect log_of("ann") == "Round 1. You: pass. They: up c6. Your score: 0.\n"
@@ -978,20 +918,16 @@ test "the log tells a rival's build from its pass or timeout only at the end" wi
     _ = join("ann", "skye {face}")
     _ = join("cy", "skye {other}")
     builds = ["house a1", "stair a2", "cistern a3"]
-    for build in builds { play_rounds([("pass", build)]) }
+    play_rounds(3, [], builds)
     _ = send("ann", "pass")
     wait(181s)
-    for _ in 5..=19 { play_rounds([("pass", "pass")]) }
+    play_rounds(15)
     _ = send("cy", "pass")
     hidden = List.filled_by(19, at => "Round {at + 1}. You: pass. They: quiet. Your score: 0.\n")
     expect log_of("ann") == hidden.join("")
 
     _ = send("ann", "pass")
-    shown = List.filled_by(20, at => {
-      "Round {at + 1}. You: pass. They: {builds.get(at) else "pass"}. Your score: 0.\n"
-    })
-
-    expect log_of("ann") == shown.join("")
+    expect log_of("ann") == final_log(theirs: builds)
   })
 }
 
@@ -1004,7 +940,7 @@ test "the log lists the computer's orders like anyone's" with scenarios {
       "Round 3. You: pass. They: quiet. Your score: 2.",
     ]
 
-    _ = play_out("ann")
+    _ = play_the_computer("ann")
     log = log_of("ann")
     lines = log.lines()
     expect lines.size == 20
@@ -1018,10 +954,8 @@ test "the log lists the computer's orders like anyone's" with scenarios {
 
 test "a finished game's log has every order, and the next game's is empty" with scenarios {
   with_server(() => {
-    _ = join("ann", "skye top")
-    _ = join("cy", "skye under")
-    play_rounds([("down f3", "house c6"), ("house f4", "down c6")])
-    for _ in 3..=20 { play_rounds([("pass", "pass")]) }
+    _ = seat_ann_and_cy()
+    play_rounds(20, anns_opening, cys_opening)
     log = log_of("cy")
     expect log.lines().size == 20
     expect log.lines()[..3] == [
@@ -1048,19 +982,10 @@ test "a log that's asked for as a round is played agrees with the news before it
   })
 }
 
-// Ann wins it, 19 to 0. Returns her key and cy's.
-fn play_the_usual_game() -> (Text, Text) {
-  keys = (join("ann", "skye top"), join("cy", "skye under"))
-  play_rounds([("down f3", "house c6"), ("house f4", "down c6")])
-  for _ in 3..=20 { play_rounds([("pass", "pass")]) }
-  expect receive("ann").ends_with("The top team wins, 19 to 0.\n")
-  keys
-}
-
 test "a team is told when its rival has nobody on, and when it's back" with scenarios {
   with_server(() => {
-    (ann_key, cy_key) = (join("ann", "skye top"), join("cy", "skye under"))
-    play_rounds([("pass", "pass")])
+    (ann_key, cy_key) = seat_ann_and_cy()
+    play_rounds(1)
     _ = receive("ann")
     _ = join("di", "skye under", cy_key)
     _ = send("di", "quit")
@@ -1084,9 +1009,8 @@ test "a team is told when its rival has nobody on, and when it's back" with scen
 
 test "a team with nobody on passes when its time runs out, and is reported once" with scenarios {
   with_server(turn_time: 1s, () => {
-    _ = join("ann", "skye top")
-    _ = join("cy", "skye under")
-    play_rounds([("pass", "pass")])
+    _ = seat_ann_and_cy()
+    play_rounds(1)
     close("ann")
     expect receive("cy") == texts.nobody_on("top")
     expect send("cy", "down c6") == "cy orders: down c6\n"
@@ -1099,7 +1023,9 @@ test "a team with nobody on passes when its time runs out, and is reported once"
 
 test "leaving a finished game, and coming back to it, send the other team nothing" with scenarios {
   with_server(() => {
-    (key, _) = play_the_usual_game()
+    (key, _) = seat_ann_and_cy()
+    play_rounds(20, anns_opening, cys_opening)
+    expect receive("ann").ends_with("The top team wins, 19 to 0.\n")
     close("ann")
     expect receive("cy") == ""
     expect not send("di", "join skye top di {key}").contains("nobody on")
@@ -1118,9 +1044,8 @@ test "the computer is never said to have nobody on" with scenarios {
 test "a key that arrives as its team's last player quits never leaves the rival misinformed"
     with scenarios {
   with_server(() => {
-    _ = join("ann", "skye top")
-    key = join("cy", "skye under")
-    play_rounds([("pass", "pass")])
+    (_, key) = seat_ann_and_cy()
+    play_rounds(1)
     _ = receive("ann")
     _ = send_at_once([("cy", "quit"), ("di", "join skye under di {key}")])
     heard = receive("ann")
@@ -1157,7 +1082,7 @@ test "whoever comes and goes, each player in a game knows whether the other team
       Witness { name: "ann", face: :top },
       Witness { name: "cy", face: :under },
     ]
-    for _ in 0..rounds { play_rounds([("pass", "pass")]) }
+    play_rounds(rounds)
 
     for number, (face, deed) in deeds {
       if deed is :comes {
@@ -1191,7 +1116,9 @@ test "whoever comes and goes, each player in a game knows whether the other team
 
 test "a join with no key is told that the game is over, until everyone has left" with scenarios {
   with_server(() => {
-    (key, _) = play_the_usual_game()
+    (key, _) = seat_ann_and_cy()
+    play_rounds(20, anns_opening, cys_opening)
+    expect receive("ann").ends_with("The top team wins, 19 to 0.\n")
     _ = send("ann", "quit")
     close("ann")
     _ = receive("eve")
@@ -1215,7 +1142,7 @@ test "a join with no key for the computer's face is told that the game is over t
   with_server(() => {
     key = join("ann", "skye top")
     _ = send("ann", "rival easy")
-    _ = play_out("ann")
+    _ = play_the_computer("ann")
     expect send("eve", "join skye under eve") == help.greeting + texts.game_is_over
     expect send("eve", "join skye under eve {key}") == texts.computers_face
   })
@@ -1224,7 +1151,7 @@ test "a join with no key for the computer's face is told that the game is over t
 test "a seated player's every join gets the one refusal and nothing else, in every round"
     with scenarios {
   with_server(() => {
-    (own, rivals) = (join("ann", "skye top"), join("cy", "skye under"))
+    (own, rivals) = seat_ann_and_cy()
     joins = [
       "x top ann",
       "skye top ann {own}",
@@ -1237,18 +1164,15 @@ test "a seated player's every join gets the one refusal and nothing else, in eve
       for player in ["ann", "cy"] { _ = receive(player) }
       for rest in joins { expect send("ann", "join {rest}") == texts.already_on }
       expect receive("cy") == ""
-      play_rounds([("pass", if played == 0 { "house c6" } else { "pass" })])
+      play_rounds(1, [], [if played == 0 { "house c6" } else { "pass" }])
     }
   })
 }
 
 test "a kept ending is followed by the log of its key's face" with scenarios {
   with_server(() => {
-    (ann_key, cy_key) = (join("ann", "skye top"), join("cy", "skye under"))
-    play_rounds([("down f3", "house c6"), ("house f4", "down c6")])
-    for _ in 3..=19 { play_rounds([("pass", "pass")]) }
-    _ = send("ann", "pass")
-    close("ann")
+    (ann_key, cy_key) = seat_ann_and_cy()
+    cut_off_in_last_round(anns_opening, cys_opening)
     _ = send("cy", "pass")
     ending = "That game has ended.\n{send("cy", "look\nquit")}"
     close("cy")
