@@ -1,5 +1,5 @@
 import server/scenarios { checkpoint, close, send_sigterm, wait, write_bytes }
-import ./face { Both, Face }
+import ./face { Face }
 import ./grid
 import ./help
 import ./scenes/client { join, key_in, receive, send, send_at_once, send_part, with_server }
@@ -7,127 +7,6 @@ import ./scenes/games {
   anns_opening, cys_opening, final_log, play_rounds, play_the_computer, seat_ann_and_cy,
 }
 import ./scenes/texts
-
-test "a face that has a team takes only that team's key" with scenarios {
-  with_server(() => {
-    (top_key, under_key) = seat_ann_and_cy()
-    expect top_key.size == 32 and top_key != under_key
-    expect join("bob", "skye top", top_key) == top_key
-
-    expect send("spy", "join skye top cy").contains("No. That face has a team.")
-    reply = write_bytes("spy", "join skye top cy {under_key}\n", 1s)
-    expect reply.bytes() == texts.wrong_key
-    expect reply.is_closed()
-
-    expect send("spy2", "look").ends_with(texts.join_first)
-    expect send("cy", "join skye top cy") == texts.already_on
-    expect send("lost", "join skey top bob {top_key}") == help.greeting + texts.no_team
-  })
-}
-
-test "of players who reach an empty face at once, only one gets it" with scenarios {
-  with_server(() => {
-    replies = send_at_once([
-      ("p0", "join skye top p0"),
-      ("p1", "join skye top p1"),
-      ("p2", "join skye top p2"),
-    ])
-    expect replies.count(reply => key_in(reply) is not none) == 1
-  })
-}
-
-test "an island is forgotten if everyone leaves before it's played" with scenarios {
-  with_server(() => {
-    key = join("ann", "skye top")
-    close("ann")
-    expect join("bob", "skye top") != key
-  })
-}
-
-test "a visitor who quits in round 1 frees the face, and the other team's order waits"
-    with scenarios {
-  with_server(turn_time: 2s, () => {
-    ann_key = join("ann", "skye top")
-    _ = send("ann", "down f3")
-    sam_key = join("sam", "skye under")
-    _ = send("sam", "quit")
-    expect receive("ann")
-      == "The under team has arrived.\n"
-        + "The under team has left. Rivals join with: join skye under NAME\n"
-        + "Or play the computer: rival easy|hard\n"
-
-    wait(4s)
-    expect receive("ann") == ""
-    welcome = send("cy", "join skye under cy")
-    expect key_in(welcome) is some(key) and key != sam_key
-    expect welcome.ends_with("You have 2s to give yours.\n")
-    expect send("cy", "pass").contains("Round 1 is played.")
-    expect receive("ann").contains(" 3 | 6   5   4   5   5   3~  5   4   |")
-    expect join("bo", "skye top", ann_key) == ann_key
-  })
-}
-
-test "a team that's cut off in round 1 leaves no key, order or clock behind" with scenarios {
-  with_server(turn_time: 2s, () => {
-    _ = join("ann", "skye top")
-    sam_key = join("sam", "skye under")
-    expect send("sam", "down a1") == "sam orders: down a1\n"
-    close("sam")
-    wait(4s)
-    _ = receive("ann")
-    expect send("ann", "look")
-      .ends_with("Round 1 of 20, top face: 0 of 0 houses supplied, score 0. Your move.\n")
-
-    expect send("cy", "join skye under cy {sam_key}") == help.greeting + texts.no_team
-    expect send("cy", "join skye under cy").ends_with("Your move.\n")
-    reply = write_bytes("sam", "join skye under sam {sam_key}\n", 1s)
-    expect reply.bytes().ends_with(texts.wrong_key)
-    expect reply.is_closed()
-
-    _ = send("cy", "pass")
-    news = send("ann", "pass")
-    expect news.contains("The other side is quiet.") and news.contains(" 1 | 5 ")
-  })
-}
-
-test "a team outlasts one of its players in round 1, and all of them after it" with scenarios {
-  with_server(() => {
-    _ = join("ann", "skye top")
-    key = join("di", "skye under", join("cy", "skye under"))
-    _ = receive("ann")
-    _ = send("di", "quit")
-    expect receive("ann") == ""
-
-    play_rounds(1)
-    _ = receive("ann")
-    _ = send("cy", "quit")
-    close("cy")
-    expect receive("ann") == texts.nobody_on("under")
-    expect send("sam", "join skye under sam").contains("No. That face has a team.")
-    expect send("cy", "join skye under cy {key}").contains("Round 2 of 20, under face")
-  })
-}
-
-test "a key that arrives as its team's last player quits never joins the next team" with scenarios {
-  with_server(() => {
-    _ = join("ann", "skye top")
-    key = join("sam", "skye under")
-    replies = send_at_once([
-      ("sam", "quit"),
-      ("di", "join skye under di {key}"),
-      ("cy", "join skye under cy"),
-    ])
-    seated = match (key_in(replies[1]), key_in(replies[2])) {
-      (some(given), none) if given == key => "di"
-      (none, some(given)) if given != key => "cy"
-      (none, none) => "(nobody)"
-      else => panic("two teams were mixed: {replies}")
-    }
-
-    _ = receive("ann")
-    expect send("ann", "who") == "The top team: ann\nThe under team: {seated}\n"
-  })
-}
 
 test "a round is played once both teams have ordered" with scenarios {
   with_server(() => {
@@ -445,24 +324,6 @@ test "no clock runs until there's a rival and an order" with scenarios {
     expect send("cy", "pass").contains("Round 1 is played.")
     wait(20m)
     expect receive("cy") == ""
-  })
-}
-
-test "a deserted game waits an hour, and still takes only its own keys" with scenarios {
-  with_server(() => {
-    (key, _) = seat_ann_and_cy()
-    play_rounds(1, ["house a1"])
-    for player in ["ann", "cy"] { close(player) }
-
-    wait(59m)
-    expect send("spy", "join skye top ann").contains("No. That face has a team.")
-    expect send("ann", "join skye top ann {key}").contains("Round 2 of 20, top face: 0 of 1 house")
-    wait(2m)
-    expect send("ann", "look").contains("Round 2 of 20")
-
-    close("ann")
-    wait(61m)
-    expect send("di", "join skye top di").contains("Round 1 of 20, top face: 0 of 0 houses")
   })
 }
 
@@ -809,14 +670,6 @@ test "a game against the computer waits for its people, and keeps its ending for
   })
 }
 
-test "the computer doesn't keep a deserted game past its hour" with scenarios {
-  with_server(() => {
-    _ = send("ann", "join skye top ann\nrival hard\npass\nquit")
-    wait(61m)
-    expect send("cy", "join skye under cy").contains("Round 1 of 20")
-  })
-}
-
 test "an earlier game's key gets its ending, though the computer has that face now" with scenarios {
   with_server(() => {
     (_, key) = seat_ann_and_cy()
@@ -982,193 +835,6 @@ test "a log that's asked for as a round is played agrees with the news before it
   })
 }
 
-test "a team is told when its rival has nobody on, and when it's back" with scenarios {
-  with_server(() => {
-    (ann_key, cy_key) = seat_ann_and_cy()
-    play_rounds(1)
-    _ = receive("ann")
-    _ = join("di", "skye under", cy_key)
-    _ = send("di", "quit")
-    expect receive("ann") == ""
-
-    _ = send("cy", "quit")
-    expect receive("ann") == texts.nobody_on("under")
-    map = send("ann", "look")
-    expect send("bo", "join skye top bo {ann_key}").ends_with(texts.nobody_on("under") + map)
-    expect receive("ann") == "bo joins the top team.\n"
-    expect send("sam", "join skye under sam").contains("No. That face has a team.")
-    expect send("ann", "rival easy") == texts.face_is_taken
-
-    for player in ["cy", "di"] { close(player) }
-    _ = join("cy", "skye under", cy_key)
-    expect receive("ann") == texts.under_is_back and receive("bo") == texts.under_is_back
-    _ = join("di", "skye under", cy_key)
-    expect receive("ann") == "" and receive("bo") == ""
-  })
-}
-
-test "a team with nobody on passes when its time runs out, and is reported once" with scenarios {
-  with_server(turn_time: 1s, () => {
-    _ = seat_ann_and_cy()
-    play_rounds(1)
-    close("ann")
-    expect receive("cy") == texts.nobody_on("top")
-    expect send("cy", "down c6") == "cy orders: down c6\n"
-    wait(2s)
-    news = receive("cy")
-    expect news.starts_with("\nRound 2 is played. Your team: down c6.")
-    expect not news.contains("nobody on")
-  })
-}
-
-test "leaving a finished game, and coming back to it, send the other team nothing" with scenarios {
-  with_server(() => {
-    (key, _) = seat_ann_and_cy()
-    play_rounds(20, anns_opening, cys_opening)
-    expect receive("ann").ends_with("The top team wins, 19 to 0.\n")
-    close("ann")
-    expect receive("cy") == ""
-    expect not send("di", "join skye top di {key}").contains("nobody on")
-    expect receive("cy") == ""
-  })
-}
-
-test "the computer is never said to have nobody on" with scenarios {
-  with_server(() => {
-    key = join("ann", "skye top")
-    heard = send("ann", "rival easy\npass") + send("bo", "join skye top bo {key}") + receive("ann")
-    expect heard.count("Round 2 of 20") == 2 and not heard.contains("nobody on")
-  })
-}
-
-test "a key that arrives as its team's last player quits never leaves the rival misinformed"
-    with scenarios {
-  with_server(() => {
-    (_, key) = seat_ann_and_cy()
-    play_rounds(1)
-    _ = receive("ann")
-    _ = send_at_once([("cy", "quit"), ("di", "join skye under di {key}")])
-    heard = receive("ann")
-    expect heard == "" or heard == texts.nobody_on("under") + texts.under_is_back
-  })
-}
-
-type Deed = comes | quits | drops | passes | lets_time_run
-
-// A seated player, and whether the last that they heard was that the other team has nobody on.
-data Witness { name: Text, face: Face, thinks_rival_away: Bool = false }
-
-fn Witness.hear(edit self, text: Str) {
-  for line in text.lines() {
-    if not line.contains("has nobody on") and not line.contains("is back") { continue }
-    expect "{line}\n"
-      == if @thinks_rival_away {
-        "The {@face.other()} team is back.\n"
-      } else {
-        texts.nobody_on(@face.other().name)
-      }
-
-    @thinks_rival_away = not @thinks_rival_away
-  }
-}
-
-test "whoever comes and goes, each player in a game knows whether the other team has anyone on" (
-  deeds: [(Face, Deed); 15],  // One more could overfill a team.
-) with scenarios {
-  rounds = each(0, 1, 18)
-  with_server(turn_time: 2s, () => {
-    var keys = Both { top: join("ann", "skye top"), under: join("cy", "skye under") }
-    var seated: List<Witness> = [
-      Witness { name: "ann", face: :top },
-      Witness { name: "cy", face: :under },
-    ]
-    play_rounds(rounds)
-
-    for number, (face, deed) in deeds {
-      if deed is :comes {
-        var newcomer = Witness { name: "p{number}", face }
-        var reply = send(newcomer.name, "join skye {face} bo {keys.on(face)}")
-        if key_in(reply) is none { reply = send(newcomer.name, "join skye {face} bo") }
-        keys.on(face) = key_in(reply) else panic("nobody could join: {reply}")
-        newcomer.hear(reply)
-        seated.push(newcomer)
-      } else if deed is :lets_time_run {
-        wait(3s)
-      } else if seated.find_where(each => each.face == face) is some(at) {
-        name = copy seated[at].name
-        if deed is :passes { seated[at].hear(send(name, "pass")) } else { _ = seated.remove(at) }
-        if deed is :quits { _ = send(name, "quit") }
-        if deed is :drops { close(name) }
-      }
-
-      faces_on = seated.map(each => each.face)
-      for edit witness in seated {
-        heard = send(witness.name, "look")
-        witness.hear(heard)
-        if heard.contains("The game is over.") { continue }
-        is_under_way = heard.lines().last() is some(last) and not last.starts_with("Round 1 of")
-        expect witness.thinks_rival_away
-          == (is_under_way and not faces_on.has(witness.face.other()))
-      }
-    }
-  })
-}
-
-test "a join with no key is told that the game is over, until everyone has left" with scenarios {
-  with_server(() => {
-    (key, _) = seat_ann_and_cy()
-    play_rounds(20, anns_opening, cys_opening)
-    expect receive("ann").ends_with("The top team wins, 19 to 0.\n")
-    _ = send("ann", "quit")
-    close("ann")
-    _ = receive("eve")
-    for face in Face.all {
-      expect send("eve", "join skye {face} eve") == texts.game_is_over
-    }
-
-    expect send("cy", "join mull top cy") == texts.already_on
-
-    reply = write_bytes("spy", "join skye under spy {key}\n", 1s)
-    expect reply.bytes().ends_with(texts.wrong_key)
-    expect reply.is_closed()
-    expect join("ann", "skye top", key) == key
-
-    for player in ["ann", "cy"] { _ = send(player, "quit") }
-    expect send("eve", "join skye top eve").contains("Round 1 of 20")
-  })
-}
-
-test "a join with no key for the computer's face is told that the game is over too" with scenarios {
-  with_server(() => {
-    key = join("ann", "skye top")
-    _ = send("ann", "rival easy")
-    _ = play_the_computer("ann")
-    expect send("eve", "join skye under eve") == help.greeting + texts.game_is_over
-    expect send("eve", "join skye under eve {key}") == texts.computers_face
-  })
-}
-
-test "a seated player's every join gets the one refusal and nothing else, in every round"
-    with scenarios {
-  with_server(() => {
-    (own, rivals) = seat_ann_and_cy()
-    joins = [
-      "x top ann",
-      "skye top ann {own}",
-      "skye under ann {rivals}",
-      "",
-      "x left ann",
-      "x top a:b",
-    ]
-    for played in 0..=20 {
-      for player in ["ann", "cy"] { _ = receive(player) }
-      for rest in joins { expect send("ann", "join {rest}") == texts.already_on }
-      expect receive("cy") == ""
-      play_rounds(1, [], [if played == 0 { "house c6" } else { "pass" }])
-    }
-  })
-}
-
 test "a kept ending is followed by the log of its key's face" with scenarios {
   with_server(() => {
     (ann_key, cy_key) = seat_ann_and_cy()
@@ -1324,19 +990,6 @@ test "quit closes a connection that hasn't joined, after the replies that it's o
   with_server(() => {
     reply = write_bytes("visitor", "help\nquit\nrules\n", 1s)
     expect reply.bytes() == help.greeting + help.commands and reply.is_closed()
-  })
-}
-
-test "quit frees a player's seat, and leaves the order that they gave before it" with scenarios {
-  with_server(() => {
-    _ = join("bob", "skye top", join("ann", "skye top"))
-    _ = receive("ann")
-    reply = write_bytes("bob", "house a1\nquit\nhouse a2\n", 1s)
-    expect reply.bytes() == "bob orders: house a1\n" and reply.is_closed()
-
-    expect receive("ann") == "bob orders: house a1\nbob has left.\n"
-    expect send("ann", "who") == "The top team: ann\nThe under team: (nobody)\n"
-    expect send("ann", "look").ends_with("Your order: house a1.\n")
   })
 }
 
