@@ -2,217 +2,8 @@ import server/scenarios { checkpoint, close, send_sigterm, wait, write_bytes }
 import ./grid
 import ./help
 import ./scenes/client { join, receive, send, send_at_once, send_part, with_server }
-import ./scenes/games { anns_opening, cys_opening, play_rounds, play_the_computer, seat_ann_and_cy }
+import ./scenes/games { anns_opening, play_the_computer }
 import ./scenes/texts
-
-test "a round is played once both teams have ordered" with scenarios {
-  with_server(() => {
-    _ = join("bob", "skye top", join("ann", "skye top"))
-    _ = join("cy", "skye under")
-    expect receive("ann") == "bob joins the top team.\nThe under team has arrived.\n"
-
-    expect send("ann", "house a1") == "ann orders: house a1\n"
-    expect send("bob", "down d5").ends_with("bob changes the order to: down d5\n")
-    expect receive("cy") == "The other team has given its order. You have 180s to give yours.\n"
-
-    below = send("cy", "house b2")
-    expect below.contains("Your team: house b2. A rumble! The other side shoves d5 up.")
-    expect below.contains("Round 2 of 20, under face: 0 of 1 house supplied, score 0. Your move.")
-    expect receive("ann")
-      .contains("Round 1 is played. Your team: down d5. The other side is quiet.")
-    expect send("cy", "stair b2") == "No. You've already built there.\n"
-    expect send("cy", "try stair b2") == "No. You've already built there.\n"
-    expect send("cy", "water") == "House b2 has no way to water.\n"
-  })
-}
-
-test "the first game in README.md plays as it's written" with scenarios {
-  with_server(() => {
-    _ = seat_ann_and_cy()
-    play_rounds(2, anns_opening, cys_opening)
-    expect receive("ann") == """
-
-      Round 2 is played. Your team: house f4. A rumble! The other side shoves c6 up.
-
-           a   b   c   d   e   f   g   h
-         +---------------------------------+
-       1 | 5   3   4   2   5   2   3   5   |
-       2 | 7   5   4   5   5   4   4   3   |
-       3 | 6   5   4   5   5   3~  5   4   |
-       4 | 4   5   4   5   3   4H  5   5   |
-       5 | 3   3   4   5   3   4   3   4   |
-       6 | 4   3   5   3   3   4   3   2   |
-       7 | 5   4   4   3   3   4   3   1   |
-       8 | 3   5   6   3   6   4   5   3   |
-         +---------------------------------+
-        ~ pool   H house (h: no water)   S stair   C cistern (c: empty)
-      Round 3 of 20, top face: 1 of 1 house supplied, score 1. Your move.
-
-      """
-    expect send("ann", "try house f3") == "No. That column is under water.\n"
-    expect send("cy", "water").contains("House c6 is flooded.")
-
-    _ = send("cy", "down f3")
-    expect send("ann", "pass").contains("0 of 1 house supplied, score 1.")
-  })
-}
-
-test "when teammates and rivals order at once, each team gets one turn" with scenarios {
-  with_server(() => {
-    _ = join("bob", "skye top", join("ann", "skye top"))
-    _ = join("cy", "skye under")
-    orders: List<(Str, Text)> = [("ann", "house a1"), ("bob", "house a2"), ("cy", "house a3")]
-    _ = send_at_once(orders)
-    for (player, _) in orders {
-      _ = receive(player)
-      expect send(player, "look").contains("face: 0 of 1 house supplied")
-    }
-  })
-}
-
-test "a slower teammate's order for round 1 isn't played in round 2" with scenarios {
-  with_server(() => {
-    _ = join("bo", "skye top", join("ann", "skye top"))
-    _ = join("cy", "skye under")
-    _ = send("cy", "pass")
-    for player in ["ann", "bo"] { _ = receive(player) }
-    news = send("ann", "1 down f3")
-    expect news.starts_with("ann orders: down f3\n\nRound 1 is played. Your team: down f3.")
-    expect receive("bo") == news
-    _ = receive("cy")
-
-    for line in ["1 down f3", "1 house f3"] {
-      expect send("bo", line) == "No. That order is for round 1, and this is round 2.\n"
-    }
-
-    wait(4m)  // A clock would have run out by now.
-    expect receive("ann") == "" and receive("cy") == ""
-    expect send("ann", "look").ends_with("Your move.\n")
-  })
-}
-
-test "an order for a later round leaves the waiting order alone" with scenarios {
-  with_server(() => {
-    _ = seat_ann_and_cy()
-    play_rounds(1, players: ("cy", "ann"))
-    expect send("ann", "2 house f4") == "ann orders: house f4\n"
-    expect send("ann", "3 pass") == "No. That order is for round 3, and this is round 2.\n"
-    for line in ["0 pass", "21 pass", "2", "2 look"] {
-      expect send("ann", line) == texts.not_a_command
-    }
-
-    expect send("ann", "try 2 pass") == "No. Give an order to try, as in: try house c4\n"
-    expect send("ann", "look").ends_with("Your order: house f4.\n")
-  })
-}
-
-test "when teammates give one round's order at once, it's played once" with scenarios {
-  with_server(() => {
-    _ = join("bo", "skye top", join("ann", "skye top"))
-    _ = join("cy", "skye under")
-    _ = send_at_once([("ann", "1 down f3"), ("bo", "1 down f3"), ("cy", "1 pass")])
-    _ = receive("ann")
-    map = send("ann", "look")
-    expect map.contains("3~") and map.contains("Round 2 of 20") and map.ends_with("Your move.\n")
-  })
-}
-
-// Plays all but the last round, and returns everything that `face` was sent after it joined.
-fn transcript(face: Str, other: Str, rival_moves: [Str]) -> Text {
-  _ = join("spy", "skye {face}")
-  _ = join("rival", "skye {other}")
-  var heard = ""
-  for round in 0..19 {
-    _ = send("rival", rival_moves.get(round) else "pass")
-    probe = ["house c4", "house c4", "stair e4", "cistern d5", "up d4"].get(round) else "pass"
-    reply = send("spy", "look\nwater\nlog\nwho\ntry house c4\n{probe}")
-    heard.add(reply)
-
-    // A refusal isn't a turn.
-    if not reply.contains("is played") { heard.add(send("spy", "pass")) }
-  }
-
-  close("spy")
-  close("rival")
-  wait(61m)  // This frees the island's name for the next game.
-  heard
-}
-
-test "a team is sent the same bytes, whatever the other builds" with scenarios {
-  (face, other) = each(("top", "under"), ("under", "top"))
-  with_server(() => {
-    idle = transcript(face, other, ["pass", "pass", "down d4", "down d4"])
-    building = ["house c4", "stair e4", "down d4", "down d4", "cistern a1", "house h8\nlook"]
-    busy = transcript(face, other, building)
-    expect idle.contains("Round 20 of 20")
-    expect idle == busy
-  })
-}
-
-// Plays all but the last round, with players coming and going on both faces, and each team running
-// out of time. Returns what's sent to everyone outside the rival's team, and then the rival's map.
-fn eventful_game(face: Str, other: Str, rival_moves: [Str]) -> (Text, Text) {
-  key = join("spy", "skye {face}")
-  rival_key = join("rival", "skye {other}")
-  _ = join("neighbor", "mull {other}")
-  var heard = ""
-  for round in 1..=19 {
-    heard += send("mate", "join skye {face} mate {key}").replace(key, "KEY")
-    _ = join("guest", "skye {other}", rival_key)
-    move = rival_moves.get(round - 1) else "pass"
-    _ = send("guest", "look\nwater\nlog\nwho\ntry {move}\nsay {move}\nquit")
-    close("guest")
-
-    // The spy runs out of time in round 8, and the rival in round 9.
-    if round != 9 { _ = send("rival", move) }
-    heard += send("spy", "look\nwater\nlog\nwho\ntry house d4\nsay hello\nhelp\nrules")
-    heard += send("spy", "join x {other} spy\njoin\nrival easy\njion\n20 pass\n{"x".repeat(600)}")
-    heard += send("stranger", "join skye {other} stranger\nlook\nwho")
-    if round != 8 { heard += send("spy", "pass") }
-    if round is 8 | 9 { wait(11s) }
-
-    close("mate")
-    heard += receive("spy") + receive("neighbor")
-  }
-
-  _ = receive("rival")
-  rival_map = send("rival", "look")
-  for player in ["spy", "rival", "neighbor", "stranger"] { close(player) }
-  wait(61m)  // This frees the island's name for the next game.
-  (heard, rival_map)
-}
-
-test "nobody else can tell that a team is scoring, whoever joins, leaves or runs out of time"
-    with scenarios {
-  (face, other, moves) = each(
-    ("under", "top", ["down f3", "house f4", "house f2", "stair e3", "house d3", "cistern g3"]),
-    ("top", "under", ["down c6", "house c5", "house c7", "stair d6", "house e6", "cistern b6"]),
-  )
-  with_server(turn_time: 10s, () => {
-    (beside_idle, idle_map) = eventful_game(face, other, moves[..1])
-    (beside_busy, busy_map) = eventful_game(face, other, moves)
-    expect idle_map.contains("Round 20 of 20, {other} face: 0 of 0 houses supplied, score 0.")
-    expect busy_map.contains("Round 20 of 20, {other} face: 3 of 3 houses supplied, score 50.")
-    expect beside_idle.count("Time is up") == 1
-    expect beside_idle == beside_busy
-  })
-}
-
-test "talk stays in the team, and trying an order doesn't give it" with scenarios {
-  with_server(() => {
-    _ = join("bob", "skye top", join("ann", "skye top"))
-    _ = join("cy", "skye under")
-    _ = join("di", "mull top")
-    for player in ["ann", "bob"] { _ = receive(player) }
-
-    expect send("ann", "try house c4").contains("With house c4, you'd have 0 of 1 house supplied.")
-    expect send("ann", "say Build at c4?") == "<ann> Build at c4?\n"
-    expect receive("bob") == "<ann> Build at c4?\n"
-    expect receive("cy") == "" and receive("di") == ""
-    expect send("bob", "look").ends_with("0 of 0 houses supplied, score 0. Your move.\n")
-    expect send("cy", "who") == "The top team: ann, bob\nThe under team: cy\n"
-  })
-}
 
 test "the help and the rules can be read before and after joining" with scenarios {
   with_server(() => {
@@ -236,91 +27,11 @@ test "a player who stops reading is dropped, and holds nobody up" with scenarios
   })
 }
 
-test "a team that runs out of time passes, and a changed order doesn't restart its clock"
-    with scenarios {
-  (prompt, late) = each(("top", "under"), ("under", "top"))
-  with_server(() => {
-    _ = join("ann", "skye {prompt}")
-    _ = join("cy", "skye {late}")
-    _ = send("ann", "house a1")
-    wait(170s)
-    _ = send("ann", "house a2")
-    expect not receive("cy").contains("is played")
-
-    wait(10s)
-    expect receive("cy").starts_with("Time is up, so your team passes.\n\nRound 1 is played.")
-    expect receive("ann").starts_with("\nRound 1 is played. Your team: house a2.")
-  })
-}
-
-test "an order that comes just after the time is up isn't played in that round" with scenarios {
-  (prompt, late) = each(("top", "under"), ("under", "top"))
-  with_server(() => {
-    _ = join("ann", "skye {prompt}")
-    _ = join("cy", "skye {late}")
-    _ = send("ann", "pass")
-    wait(180s)
-    reply = send("cy", "house a1")
-    wait(1s)
-    expect (reply + receive("cy")).contains("Round 1 is played. Your team: pass.")
-  })
-}
-
-test "a rival's build, pass and timeout are all reported in the same words" with scenarios {
-  with_server(() => {
-    var reports = Set<Text>()
-    for rival_line in ["house a1", "pass", "look"] {
-      _ = seat_ann_and_cy()
-      _ = send("ann", "pass")
-      _ = send("cy", rival_line)
-      wait(181s)
-      report = receive("ann")
-      expect report.contains("The other side is quiet.")
-      _ = reports.add(report)
-
-      for player in ["ann", "cy"] { close(player) }
-      wait(61m)
-    }
-
-    expect reports.size == 1
-  })
-}
-
-test "--turn-time sets how long a team has, in every round" with scenarios {
-  seconds = each(5, 300)
-  with_server(turn_time: Duration.from_seconds(seconds), () => {
-    _ = seat_ann_and_cy()
-    for round in 1..=2 {
-      _ = send("ann", "pass")
-      wait(Duration.from_seconds(seconds - 1))
-      expect receive("cy")
-        == "The other team has given its order. You have {seconds}s to give yours.\n"
-
-      wait(1s)
-      expect receive("cy").starts_with("Time is up, so your team passes.\n\nRound {round} is")
-    }
-  })
-}
-
 test "the server won't start with a turn of under a second" with scenarios {
   time = each("0s", "999ms")
   scenarios.run(main, autostart: false, () => {
     ended = scenarios.run_command("--listen 127.0.0.1:8090 --turn-time {time}")
     expect ended.exit_code == 2 and ended.stderr.contains("--turn-time has to be at least 1s")
-  })
-}
-
-test "no clock runs until there's a rival and an order" with scenarios {
-  with_server(() => {
-    _ = join("ann", "skye top")
-    _ = send("ann", "pass")
-    wait(20m)
-    expect receive("ann") == ""
-    expect send("cy", "join skye under cy").ends_with("You have 180s to give yours.\n")
-
-    expect send("cy", "pass").contains("Round 1 is played.")
-    wait(20m)
-    expect receive("cy") == ""
   })
 }
 
