@@ -10,15 +10,18 @@ test "the server won't start with a turn of under a second" with scenarios {
   })
 }
 
-test "a shutdown doesn't wait for an idle player" with scenarios {
+test "a shutdown doesn't wait for an idle player or visitor, and tells both" with scenarios {
   with_server(() => {
     _ = join("ann", "skye top")
+    _ = receive("visitor")
     since = checkpoint()
     send_sigterm()
     expect since.exit_codes() == [0]
     elapsed_ms = checkpoint().at - since.at
     expect elapsed_ms < 1000
-    expect receive("ann") == "The server is stopping.\n"
+    for connection in ["ann", "visitor"] {
+      expect receive(connection) == "The server is stopping.\n"
+    }
   })
 }
 

@@ -13,6 +13,28 @@ test "the help and the rules can be read before and after joining" with scenario
   })
 }
 
+test "a mistake gets its own advice, and a blank line nothing, before a join and after"
+    with scenarios {
+  with_server(() => {
+    _ = receive("ann")
+    for line in ["join", "join skye left ann"] {
+      expect send("ann", line)
+        == "No. Write: join ISLAND top|under NAME, and then the key if the team has one.\n"
+    }
+
+    expect send("ann", "join skye top a:b")
+      == "No. A name is 1 to 20 letters, digits, dashes or underscores.\n"
+
+    for is_seated in [false, true] {
+      if is_seated { _ = join("ann", "skye top") }
+      expect send("ann", "   ") == ""
+      expect send("ann", "down z9") == "No. Name one column, from a1 to h8, as in: down c4\n"
+      expect send("ann", "say") == "No. Say something, in printable characters.\n"
+      expect not write_bytes("ann", "", 1s).is_closed()
+    }
+  })
+}
+
 test "neither a typo nor an overlong line closes the connection" with scenarios {
   with_server(() => {
     expect send("ann", "jion").contains("No. That isn't a command.")

@@ -144,6 +144,26 @@ test "a key seats you on a finished island while anyone is there, and the hour s
   })
 }
 
+test "a key to a finished island that's still in use gets a seat, and the log only if it asks"
+    with scenarios {
+  with_server(turn_time: 1s, () => {
+    (key, _) = seat_ann_and_cy()
+    play_rounds(19, anns_opening, cys_opening)
+    close("ann")
+    _ = send("cy", "pass")
+    wait(2s)
+    expect receive("cy").ends_with("The top team wins, 19 to 0.\n")
+
+    ending = send("cy", "look")
+    welcome = send("ann", "join skye top ann {key}")
+    expect key_in(welcome) == key and welcome.ends_with(ending)
+    expect receive("cy") == ""
+    expect send("ann", "log").ends_with("Round 20. You: pass. They: pass. Your score: 19.\n")
+    expect send("ann", "try pass") == "No. The game is over.\n"
+    expect send("ann", "water") == "Pool f3 stands at height 4.\nHouse f4 walks to f3.\n"
+  })
+}
+
 test "a game that the clock finishes with nobody there keeps its ending too" with scenarios {
   with_server(() => {
     (key, _) = seat_ann_and_cy()
@@ -195,6 +215,27 @@ test "a game against the computer waits for its people, and keeps its ending for
     expect send("late", "join skye top ann {key}")
       == "{help.greeting}That game has ended.\n{ending}{log}"
     expect send("late", "join skye under ann {key}") == texts.no_team
+  })
+}
+
+test "an ending against the computer is kept for the under face too, with the computer's orders"
+    with scenarios {
+  with_server(() => {
+    key = join("cy", "skye under")
+    _ = send("cy", "rival easy")
+    _ = play_the_computer("cy")
+    ending = send("cy", "look\nquit")
+    expect ending.ends_with("The top team wins, 86 to 0.\n")
+
+    reply = send("late", "join skye under cy {key}")
+    log = reply.strip_prefix("{help.greeting}That game has ended.\n{ending}")
+      else panic("that isn't the ending: {reply}")
+    lines = log.lines()
+    expect lines.size == 20
+    expect lines[0] == "Round 1. You: pass. They: down d7. Your score: 0."
+    expect lines[2] == "Round 3. You: pass. They: house f2. Your score: 0."
+    expect lines[16] == "Round 17. You: pass. They: cistern e3. Your score: 0."
+    expect send("late", "join skye top cy {key}") == texts.no_team
   })
 }
 

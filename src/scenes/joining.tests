@@ -34,6 +34,20 @@ test "of players who reach an empty face at once, only one gets it" with scenari
   })
 }
 
+test "a full team takes its key again once someone leaves, even in capitals" with scenarios {
+  with_server(() => {
+    (key, _) = seat_ann_and_cy()
+    for number in 0..15 { _ = join("p{number}", "skye top", key) }
+    full = write_bytes("bo", "join skye top bo {key}\n", 1s)
+    expect full.bytes() == "{help.greeting}No. That team is full.\n" and not full.is_closed()
+    wrong = write_bytes("spy", "join skye top spy abc\n", 1s)
+    expect wrong.bytes() == help.greeting + texts.wrong_key and wrong.is_closed()
+
+    _ = send("p0", "quit")
+    expect join("bo", "skye top", key.upper_ascii()) == key
+  })
+}
+
 test "a seated player's every join gets the one refusal and nothing else, in every round"
     with scenarios {
   with_server(() => {

@@ -151,6 +151,28 @@ test "a team with nobody on passes when its time runs out, and is reported once"
   })
 }
 
+test "an order waits while both teams are away, and is played when the other is back"
+    with scenarios {
+  with_server(() => {
+    (ann_key, cy_key) = seat_ann_and_cy()
+    play_rounds(1)
+    _ = send("cy", "down c6\nquit")
+    _ = send("ann", "quit")
+    for player in ["cy", "ann"] { close(player) }
+
+    welcome = send("ann", "join skye top ann {ann_key}")
+    map = send("ann", "look")
+    expect welcome.ends_with(texts.nobody_on("under") + map)
+    expect map.ends_with("They're waiting for you.\n")
+    expect send("ann", "pass")
+      .contains("Round 2 is played. Your team: pass. A rumble! The other side shoves c6 up.\n")
+
+    cys_welcome = send("cy", "join skye under cy {cy_key}")
+    expect cys_welcome.contains("Round 3 of 20") and not cys_welcome.contains("top team")
+    expect receive("ann") == texts.under_is_back
+  })
+}
+
 test "leaving a finished game, and coming back to it, send the other team nothing" with scenarios {
   with_server(() => {
     (key, _) = seat_ann_and_cy()

@@ -56,6 +56,28 @@ test "the first game in README.md plays as it's written" with scenarios {
   })
 }
 
+test "two shoves take a column only as far as it goes, and it's then refused to both teams"
+    with scenarios {
+  with_server(() => {
+    _ = seat_ann_and_cy()
+    expect send("ann", "look").contains(" 2 | 7 ") and send("cy", "look").contains(" 2 | 1 ")
+    play_rounds(1, ["up a2"], ["down a2"])
+    news = receive("ann")
+    expect news.contains("A rumble! The other side shoves a2 up.\n") and news.contains(" 2 | 8 ")
+    expect send("cy", "look").contains(" 2 | 0 ")
+    for (player, order) in [("ann", "up a2"), ("cy", "down a2")] {
+      expect send(player, order) == "No. That column is as far as it goes.\n"
+    }
+
+    play_rounds(1, [], ["house a1"])
+    expect receive("ann").contains("The other side is quiet.\n")
+    expect send("ann", "log").lines() == [
+      "Round 1. You: up a2. They: up a2. Your score: 0.",
+      "Round 2. You: pass. They: quiet. Your score: 0.",
+    ]
+  })
+}
+
 test "when teammates and rivals order at once, each team gets one turn" with scenarios {
   with_server(() => {
     _ = join("bob", "skye top", join("ann", "skye top"))
