@@ -3,7 +3,7 @@
 //     stet build && PROGRAM=tmp/main PORT=9471 stet run slow/endings.stet
 import net
 import tasks
-import /test/harness { Client, abandon_game, connect_from_elsewhere, reply_to_key, with_server }
+import /test/harness { Client, connect_from_elsewhere, play_and_quit, reply_to_key, with_server }
 
 fn has_ending(port: net.Port, key: Str) -> Bool {
   reply_to_key(port, "rematch", key) == "That game has ended."
@@ -11,9 +11,9 @@ fn has_ending(port: net.Port, key: Str) -> Bool {
 
 // One address finishes as many games as the server keeps endings, all under one name.
 fn flood_with_endings(port: net.Port) {
-  key = abandon_game(port, "rematch", connect_from_elsewhere(port), 20)
+  key = play_and_quit(port, "rematch", connect_from_elsewhere(port), rounds: 20)
   keys = tasks.map_index(10_000, max_tasks: 1, _ => {
-    abandon_game(port, "rematch", Client { socket: net.connect("127.0.0.1", port) }, 20)
+    play_and_quit(port, "rematch", Client { socket: net.connect("127.0.0.1", port) }, rounds: 20)
   })
 
   if not has_ending(port, key) { panic("a flood erased someone else's ending") }

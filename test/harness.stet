@@ -32,8 +32,9 @@ pub fn connect_from_elsewhere(port: net.Port) -> Client {
   Client { socket }
 }
 
-// Plays some rounds on a new island and leaves it. Returns the top team's key.
-pub fn abandon_game(port: net.Port, island: Str, take top: Client, rounds: Int = 1) -> Text {
+// Two teams pass for some rounds on a new island, and quit. That leaves a deserted game, or an
+// ending if they played all 20. Returns the top team's key.
+pub fn play_and_quit(port: net.Port, island: Str, take top: Client, rounds: Int) -> Text {
   var clients = [top, Client { socket: net.connect("127.0.0.1", port) }]
   clients[0].send("join {island} top ann\npass")
   key = clients[0].expect_line("Teammates join with: join {island} top NAME ")

@@ -5,7 +5,7 @@
 // This runs in an empty folder, with the program's path in PROGRAM and a free port in PORT.
 import net
 import tasks
-import ./harness { Client, abandon_game, connect_from_elsewhere, reply_to_key, with_server }
+import ./harness { Client, connect_from_elsewhere, play_and_quit, reply_to_key, with_server }
 
 // Connects `size` players to one face.
 fn team(port: net.Port, place: Str, size: Int) -> List<Client> {
@@ -35,6 +35,16 @@ fn play(port: net.Port, island: Str, team_size: Int, orders: [Str]) -> Text {
   verdict
 }
 
+fn play_whole_games(port: net.Port) {
+  // The three houses are supplied from rounds 2, 3 and 5.
+  verdict = play(port, "skye", 16, ["down f3", "house f4", "house f2", "stair e3", "house d3"])
+  if verdict != "The top team wins, {19 + 18 + 16} to 0." { panic("wrong verdict: {verdict}") }
+
+  // An island starts dry, so with no shoves nobody scores.
+  verdicts = tasks.map_index(100, number => play(port, "island-{number}", 1, ["house d4"]))
+  if verdicts.any(each => each != "It's a draw, at 0 each.") { panic("a dry house scored") }
+}
+
 // Each line is longer than all the memory that a connection may have, so it can't have been kept.
 fn send_huge_lines(port: net.Port) {
   refusal = "No. That line is over 512 bytes, so it was ignored."
@@ -60,10 +70,11 @@ fn can_return(port: net.Port, island: Str, key: Str) -> Bool {
 }
 
 // One address deserts as many games as the server keeps. Its first makes way, and not an older one.
-fn flood(port: net.Port) {
-  key = abandon_game(port, "paused", connect_from_elsewhere(port))
+fn flood_with_deserted_games(port: net.Port) {
+  key = play_and_quit(port, "paused", connect_from_elsewhere(port), rounds: 1)
   keys = tasks.map_index(10_000, max_tasks: 1, number => {
-    abandon_game(port, "flood-{number}", Client { socket: net.connect("127.0.0.1", port) })
+    top = Client { socket: net.connect("127.0.0.1", port) }
+    play_and_quit(port, "flood-{number}", top, rounds: 1)
   })
 
   if not can_return(port, "paused", key) { panic("a flood erased someone else's game") }
@@ -71,17 +82,10 @@ fn flood(port: net.Port) {
   if not can_return(port, "flood-1", keys[1]) { panic("too few deserted games were kept") }
 }
 
-fn main() { with_server(play_and_flood) }
-
-fn play_and_flood(port: net.Port) {
-  // The three houses are supplied from rounds 2, 3 and 5.
-  verdict = play(port, "skye", 16, ["down f3", "house f4", "house f2", "stair e3", "house d3"])
-  if verdict != "The top team wins, {19 + 18 + 16} to 0." { panic("wrong verdict: {verdict}") }
-
-  // An island starts dry, so with no shoves nobody scores.
-  verdicts = tasks.map_index(100, number => play(port, "island-{number}", 1, ["house d4"]))
-  if verdicts.any(each => each != "It's a draw, at 0 each.") { panic("a dry house scored") }
-
-  send_huge_lines(port)
-  flood(port)
+fn main() {
+  with_server(port => {
+    play_whole_games(port)
+    send_huge_lines(port)
+    flood_with_deserted_games(port)
+  })
 }
