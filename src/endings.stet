@@ -21,31 +21,40 @@ fn Ending.credentials(self, face: Face) -> Credentials? {
   Credentials { island: @island, face, key: try @keys.on(face) }
 }
 
-// The face whose row stands for the ending, where each is to be met only once.
-fn Ending.first_face(self) -> Face {
-  if @keys.top is none { :under } else { :top }
-}
+// Many games may have had one island's name, but their keys differ.
+data GameId { island: Text, keys: Both<Text?> }
 
-// Each ending has a row for each of its keys.
+fn Ending.game_id(self) -> GameId { GameId { island: @island, keys: @keys } }
+
+// `by_game` has each ending once. `by_credentials` is its index, with a row for each of its keys.
 pub type Endings {
   max_count: Size = 10_000,
-  count: Int = 0,
-  rows: Table<Credentials, Frozen<Ending>> = Table(),
+  by_game: Table<GameId, Frozen<Ending>> = Table(),
+  by_credentials: Table<Credentials, Frozen<Ending>> = Table(),
 }
   claim every given: Credentials {
-    if @rows.get(given) is some(ending) { ending.value.credentials(given.face) == given }
+    if @by_credentials.get(given) is some(ending) { ending.value.credentials(given.face) == given }
+  }
+
+  // The index has no ending that `by_game` lacks, which would never expire or make way.
+  claim every given: Credentials {
+    if @by_credentials.get(given) is some(ending) { @by_game.has(ending.value.game_id()) }
   }
 
   // Only `keep` adds an ending, and nothing alters one.
   claim every method except [visit, keep] {
     every given: Credentials {
-      not @rows.has(given) or @rows.get(given) == (old @rows).get(given)
+      not @by_credentials.has(given)
+        or @by_credentials.get(given) == (old @by_credentials).get(given)
     }
   }
 
 pub fn Endings.new() -> Endings { Endings {} }
 
-pub fn Endings.visit(edit self, edit visitor: Visitor) { @rows.visit(edit visitor) }
+pub fn Endings.visit(edit self, edit visitor: Visitor) {
+  @by_game.visit(edit visitor)
+  @by_credentials.visit(edit visitor)
+}
 
 pub fn Endings.find(self, join: Join) -> Ending? {
   // An ending is found only by its own island, with the key of the face that's named.
@@ -53,40 +62,46 @@ pub fn Endings.find(self, join: Join) -> Ending? {
     ending.island == join.island
       and join.key == ending.keys.on(join.face)
       and ending.credentials(join.face) is some(given)
-      and @rows.get(given)?.value == ending
+      and @by_credentials.get(given)?.value == ending
   }
 
-  ending = try @rows.get(Credentials { island: join.island, face: join.face, key: try join.key })
+  offered = Credentials { island: join.island, face: join.face, key: try join.key }
+  ending = try @by_credentials.get(offered)
   ending.value
 }
 
 pub fn Endings.keep(edit self, ending: Ending) {
   claim every given: Credentials {
-    if @rows.get(given) is some(kept) { kept.value == ending or kept == (old @rows).get(given) }
+    if @by_credentials.get(given) is some(kept) {
+      kept.value == ending or kept == (old @by_credentials).get(given)
+    }
   }
 
   row = Frozen.of(ending)
+  @by_game.put(ending.game_id(), row)
   for face in Face.all {
-    if ending.credentials(face) is some(given) { @rows.put(given, row) }
+    if ending.credentials(face) is some(given) { @by_credentials.put(given, row) }
   }
 
-  @count += 1
-  if @count <= @max_count { return }
+  if @by_game.size() <= @max_count { return }
 
-  var kept = List<Frozen<Ending>>()
-  @rows.each((given, each) => if given.face == each.value.first_face() { kept.push(each) })
-  loser = kept[desertion.first_to_make_way(kept.map(each => each.desertion))]
-  for face in Face.all {
-    if loser.value.credentials(face) is some(given) { @rows.remove(given) }
-  }
-
-  @count -= 1
+  kept = @matching(_ => true)
+  @forget(kept[desertion.first_to_make_way(kept.map(each => each.desertion))].value)
 }
 
 pub fn Endings.forget_expired(edit self, now: MonotonicTime) {
-  @rows.retain((given, ending) => {
-    has_expired = ending.desertion.has_expired(now)
-    if has_expired and given.face == ending.value.first_face() { @count -= 1 }
-    not has_expired
-  })
+  for ending in @matching(each => each.desertion.has_expired(now)) { @forget(ending.value) }
+}
+
+fn Endings.matching(self, matches: fn(Ending) -> Bool) -> List<Frozen<Ending>> {
+  var found = List<Frozen<Ending>>()
+  @by_game.each((_, ending) => if matches(ending.value) { found.push(ending) })
+  found
+}
+
+fn Endings.forget(edit self, ending: Ending) {
+  @by_game.remove(ending.game_id())
+  for face in Face.all {
+    if ending.credentials(face) is some(given) { @by_credentials.remove(given) }
+  }
 }
