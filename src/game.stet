@@ -37,16 +37,18 @@ pub type Game { rock: Rock, sides: Secrets<Side>, pub readonly rounds_played: Si
     if @sides.on(face).order is some(:build(_, cell)) { @sides.on(face).town[cell] is none }
   }
 
-// All that one team may know.
+// One round, in one face's terms. The rival's move is none while it's a secret.
+pub data LogEntry { own: Turn, rival_move: Move? }
+
+// What a team may know of the game as it stands. `Game.log` has the rounds that led to it.
 pub data View {
   face: Face,
   land: Land,
   score: Int,
   rounds_played: Size,
   order: Move?,
-  turns: List<Turn>,
   has_rival_ordered: Bool,
-  rival_shoves: List<Shove?>,  // what this face felt in each round
+  last_round: LogEntry?,  // as it was felt, so with none of the rival's secrets, even at the end
 }
 
 pub fn Game.new(rock: Rock) -> Game {
@@ -82,14 +84,10 @@ pub fn Game.view(self, face: Face) -> View {
     score: own.score,
     rounds_played: @rounds_played,
     order: own.order,
-    turns: own.turns,
     has_rival_ordered: @has_ordered(face.other()),
-    rival_shoves: @sides.on(face.other()).turns.map(turn => turn.move.reversed().as_shove()),
+    last_round: Size.of(@rounds_played - 1).map(at => @log_entry(face, at, shows_secrets: false)),
   }
 }
-
-// One round, in one face's terms. The rival's move is none while it's a secret.
-pub data LogEntry { own: Turn, rival_move: Move? }
 
 // Until the end, a rival's pass is as secret as its build, or it would show which rounds had
 // builds.
@@ -111,13 +109,15 @@ pub fn Game.log(self, face: Face) -> List<LogEntry> {
     }
   }
 
-  List.filled_by(@rounds_played, at => {
-    rival_move = @sides.on(face.other()).turns[at].move.reversed()
-    LogEntry {
-      own: @sides.on(face).turns[at],
-      rival_move: if @is_over() or rival_move is :shove(_) { rival_move } else { none },
-    }
-  })
+  List.filled_by(@rounds_played, at => @log_entry(face, at, shows_secrets: @is_over()))
+}
+
+fn Game.log_entry(self, face: Face, at: Size, shows_secrets: Bool) -> LogEntry {
+  rival_move = @sides.on(face.other()).turns[at].move.reversed()
+  LogEntry {
+    own: @sides.on(face).turns[at],
+    rival_move: if shows_secrets or rival_move is :shove(_) { rival_move } else { none },
+  }
 }
 
 fn shove_in(move: Move?) -> Shove? { (try move).as_shove() }
@@ -189,12 +189,15 @@ pub fn Game.after_round(self) -> Game {
 
   // Each team feels the other's shove on its own column and the other way up, and nothing else.
   claim every face: Face {
-    felt = result.view(face).rival_shoves[@rounds_played]
-    if @sides.on(face.other()).order is some(:shove(given)) {
-      felt is some(shove) and shove.cell == given.cell and shove.direction != given.direction
-    } else {
-      felt is none
-    }
+    result.view(face).last_round is some(last)
+      and last.own == result.sides.on(face).turns[@rounds_played]
+      and if @sides.on(face.other()).order is some(:shove(given)) {
+        last.rival_move is some(:shove(felt))
+          and felt.cell == given.cell
+          and felt.direction != given.direction
+      } else {
+        last.rival_move is none
+      }
   }
 
   // Each team gains a point for each house that's supplied on the face that it's then shown.

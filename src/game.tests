@@ -18,8 +18,8 @@ fn Game.play(edit self, top: Move, under: Move) {
 test "a tower on top waters a house underneath, until it's pushed back" {
   var game = game_on("")
   game.play(up("d4"), build(:house, "e4"))
-  expect game.view(:under).rival_shoves == [Shove { cell: at("d4"), direction: :down }]
-  expect game.view(:top).rival_shoves == [none]
+  expect game.view(:under).last_round?.rival_move == down("d4")
+  expect game.view(:top).last_round is some(last) and last.rival_move is none
 
   game.play(:pass, build(:house, "c4"))
   expect game.view(:under).score == 1 + 2
@@ -28,17 +28,18 @@ test "a tower on top waters a house underneath, until it's pushed back" {
   expect game.view(:under).score == 3 and game.view(:top).score == 0
 }
 
-test "a game keeps each round's orders and totals, and a view has just the rival's shoves" {
+test "a game keeps each round's orders and totals, and its log has just the rival's shoves" {
   var game = game_on("")
   game.play(up("d4"), build(:house, "e4"))
   game = game.after_round()
   game.play(up("a1"), up("a1"))
-  expect game.view(:under).turns == [
+  expect game.log(:under).map(entry => entry.own) == [
     Turn { move: build(:house, "e4"), score: 1 },
     Turn { move: :pass, score: 2 },
     Turn { move: up("a1"), score: 3 },
   ]
-  expect game.view(:top).rival_shoves == [none, none, down("a1").as_shove()]
+  expect game.log(:top).map(entry => entry.rival_move) == [none, none, down("a1")]
+  for face in Face.all { expect game.view(face).last_round == game.log(face)[2] }
 }
 
 test "shoves on one column cancel or add up, as far as it goes" {
@@ -110,6 +111,7 @@ test "the teams would do the same on each other's faces" (rounds: List<(Move, Mo
     swapped.play(second, first)
     for face in Face.all {
       expect game.view(face) == View { ..swapped.view(face.other()), face }
+      expect game.log(face) == swapped.log(face.other())
     }
   }
 }

@@ -94,9 +94,9 @@ pub fn ending(game: Game) -> Text {
 
 // What happened in the round that was just played.
 pub fn round_news(view: View) -> Text {
-  last = view.rounds_played - 1
-  "\nRound {view.rounds_played} is played. Your team: {move_text(view.turns[last].move)}. "
-    + "{tremor(view.rival_shoves[last])}\n"
+  last = view.last_round else panic("no round has been played")
+  "\nRound {view.rounds_played} is played. Your team: {move_text(last.own.move)}. "
+    + "{tremor(last.rival_move?.as_shove())}\n"
 }
 
 fn tremor(felt: Shove?) -> Text {

@@ -101,9 +101,8 @@ test "the line under the map has the round, the score and whose move it is" {
     score: 123,
     rounds_played: 18,
     order,
-    turns: List.filled(18, game.Turn { move: :pass, score: 123 }),
     has_rival_ordered,
-    rival_shoves: List.filled(18, none),
+    last_round: LogEntry { own: game.Turn { move: :pass, score: 123 }, rival_move: none },
   }
 
   expect face_picture(view)
