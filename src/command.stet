@@ -30,13 +30,17 @@ pub type Action =
   | who
   | rival(Level)
 
-pub type Command = join(Join) | act(Action) | help | rules | quit
+// A mistyped join still counts as a join, since a player who has a seat can't use advice on it.
+pub type Command = join(Join) | mistyped_join(JoinMistake) | act(Action) | help | rules | quit
+
+pub table JoinMistake | advice: Str {
+  bad_join            | "Write: join ISLAND top|under NAME, and then the key if the team has one."
+  bad_name            | "A name is 1 to 20 letters, digits, dashes or underscores."
+}
 
 // Why a line isn't a command.
 pub table Mistake | advice: Str {
   unknown         | "That isn't a command. Try: help"
-  bad_join        | "Write: join ISLAND top|under NAME, and then the key if the team has one."
-  bad_name        | "A name is 1 to 20 letters, digits, dashes or underscores."
   bad_cell        | "Name one column, from a1 to h8, as in: down c4"
   bad_try         | "Give an order to try, as in: try house c4"
   bad_speech      | "Say something, in printable characters."
@@ -47,9 +51,7 @@ pub fn parse(line: Str) -> Command fails Mistake {
   lowered = line.lower_ascii()
   words = lowered.words().list()
   match words {
-    ["join", island, face, player] => :join(parse_join(island, face, player, none))
-    ["join", island, face, player, key] => :join(parse_join(island, face, player, key))
-    ["join", ..] => fail Mistake.bad_join
+    ["join", ..] => :join(parse_join(words[1..]) catch mistake { return :mistyped_join(mistake) })
     ["quit"] => :quit
     ["help"] => :help
     ["rules"] => :rules
@@ -96,23 +98,26 @@ fn parse_speech(text: Str) -> Text fails Mistake {
   text
 }
 
-fn parse_join(island: Str, face: Str, player: Str, key: Str?) -> Join fails Mistake {
+fn parse_join(words: [Str]) -> Join fails JoinMistake {
+  [island, face, player] | [island, face, player, _] = words else fail JoinMistake.bad_join
   Join {
     island: parse_name(island),
-    face: Face.from_name(face) else fail Mistake.bad_join,
+    face: Face.from_name(face) else fail JoinMistake.bad_join,
     player: parse_name(player),
-    key,
+    key: words.get(3),
   }
 }
 
-fn parse_name(word: Str) -> Name fails Mistake { Name.of(word) else fail Mistake.bad_name }
+fn parse_name(word: Str) -> Name fails JoinMistake { Name.of(word) else fail JoinMistake.bad_name }
 
 expect parse(" JOIN Skye  Under Ann")
   == :join(Join { island: "skye", face: :under, player: "ann", key: none })
 
-expect parse("join skye left ann") fails :bad_join
-expect parse("join skye top a:b") fails :bad_name
-expect parse("join {"x".repeat(21)} top ann") fails :bad_name
+expect parse(each("join skye left ann", "join skye top", "join skye top ann key more"))
+  == :mistyped_join(:bad_join)
+
+expect parse("join skye top a:b") == :mistyped_join(:bad_name)
+expect parse("join {"x".repeat(21)} top ann") == :mistyped_join(:bad_name)
 expect parse(each("dance", "", "pass a1")) fails :unknown
 expect parse("Up B1") == :act(:order(:shove(Shove { cell: 1, direction: :up }), none))
 expect parse(each("house", "down i1", "stair a1 a2")) fails :bad_cell

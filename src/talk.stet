@@ -3,13 +3,14 @@ import net
 import shared_state
 import tasks
 import server/listener
-import ./command { Command, max_line_size }
+import ./command { Action, Join, JoinMistake, max_line_size }
 import ./help
 import ./outbox
 import ./screen
 import ./state { Seat, Shared }
 
 const already_on = "You're already on an island. To play on another, quit and connect again."
+const too_long: Text = "That line is over {max_line_size} bytes, so it was ignored."
 
 pub const options: listener.Options = listener.Options {
   idle_timeout: 10m,  // This is long enough to read the rules before joining.
@@ -36,20 +37,8 @@ pub fn handle_connection(edit connection: listener.Connection) {
 // Returns none if the connection should close.
 fn wait_for_join(edit connection: listener.Connection) -> Member? {
   source = connection.source()
-  var reader = Reader {}
   loop {
-    connection.mark_idle()
-    line = connection.read_line(max_line_size) catch :too_long {
-      reader.drop_long_line(edit connection)
-      continue
-    }
-
-    typed = reader.understand(line) catch mistake {
-      refuse(edit connection, mistake.advice)
-      continue
-    }
-
-    match typed else continue {
+    match try next_request(edit connection, player_id: none) {
       :join(join) => {
         welcome = shared_state.change(
           Shared,
@@ -65,10 +54,8 @@ fn wait_for_join(edit connection: listener.Connection) -> Member? {
           :game_ended(ending, log) => connection.send("That game has ended.\n{ending}{log}")
         }
       }
+      :mistyped_join(mistake) => refuse(edit connection, mistake.advice)
       :act(_) => refuse(edit connection, "First: join ISLAND top|under NAME")
-      :help => connection.send(help.commands)
-      :rules => connection.send(help.rules)
-      :quit => return none
     }
   }
 }
@@ -76,60 +63,73 @@ fn wait_for_join(edit connection: listener.Connection) -> Member? {
 fn play(edit connection: listener.Connection, seat: Seat) {
   claim never uses state.State.join  // A second seat could be on the other face.
 
-  id = seat.player.id
-  var reader = Reader {}
-  loop {
-    output = shared_state.change(Shared, (state, _) => state.outboxes.collect(id))
-    connection.send(output.text)
-    if output.is_last { return }
-
-    connection.mark_idle()
-    line = connection.read_line_or(
-      max_line_size,
-      outbox.signal(id),
-      () => shared_state.read(Shared, state => state.outboxes.has_output(id)),
-    ) catch :too_long {
-      reader.drop_long_line(edit connection)
-      continue
-    }
-
-    typed = reader.understand(line else continue) catch mistake {
-      // Advice on how to write a join would only lead to this refusal.
-      refuse(
-        edit connection,
-        if mistake is :bad_join | :bad_name { already_on } else { mistake.advice },
-      )
-      continue
-    }
-
-    match typed else continue {
-      :join(_) => refuse(edit connection, already_on)
+  while next_request(edit connection, seat.player.id) is some(request) {
+    match request {
+      :join(_) | :mistyped_join(_) => refuse(edit connection, already_on)
       :act(action) => shared_state.change(Shared, (state, tx) => state.act(edit tx, seat, action))
-      :help => connection.send(help.commands)
-      :rules => connection.send(help.rules)
-      :quit => return
     }
   }
 }
 
-// A line that's too long is dropped a piece at a time, and not by `skip_line`, which would hold up
-// the player's messages until the line ended.
-type Reader { is_in_long_line: Bool = false }
+// A command whose answer depends on whether its sender has a seat.
+type Request = join(Join) | mistyped_join(JoinMistake) | act(Action)
 
-// Drops what has arrived of the line. Its ending stays, so the next line that's read is its rest.
-fn Reader.drop_long_line(edit self, edit connection: listener.Connection) {
-  connection.skip(connection.buffered().find_or_end('\n'))
-  if @is_in_long_line { return }
-  @is_in_long_line = true
-  refuse(edit connection, "That line is over {max_line_size} bytes, so it was ignored.")
+// Answers every other line, until there's a request. Returns none if the connection should close.
+fn next_request(edit connection: listener.Connection, player_id: Int?) -> Request? {
+  loop {
+    line = (try next_line(edit connection, player_id)).utf8_lossy()
+    if line.is_blank() { continue }
+    typed = command.parse(line) catch mistake {
+      refuse(edit connection, mistake.advice)
+      continue
+    }
+
+    match typed {
+      :join(join) => return :join(join)
+      :mistyped_join(mistake) => return :mistyped_join(mistake)
+      :act(action) => return :act(action)
+      :help => connection.send(help.commands)
+      :rules => connection.send(help.rules)
+      :quit => return none
+    }
+  }
 }
 
-// Returns none for the rest of a long line, or for a blank line.
-fn Reader.understand(edit self, line: [u8]) -> Command? {
-  if replace(edit @is_in_long_line, false) { return none }
-  text = line.utf8_lossy()
-  if text.is_blank() { return none }
-  command.parse(text)
+// Waits for a line that isn't too long, and meanwhile sends a seated player their messages. Returns
+// none if they've fallen too far behind.
+fn next_line(edit connection: listener.Connection, player_id: Int?) -> List<u8>? {
+  var is_in_long_line = false
+  loop {
+    if player_id is some(id) {
+      output = shared_state.change(Shared, (state, _) => state.outboxes.collect(id))
+      connection.send(output.text)
+      if output.is_last { return none }
+    }
+
+    connection.mark_idle()
+    arrived = read_line_or_wake(edit connection, player_id) catch :too_long {
+      // This drops what has arrived, but not the line's ending, so the next line that's read is its
+      // rest. `skip_line` would hold up the player's messages until the line ended.
+      connection.skip(connection.buffered().find_or_end('\n'))
+      if not is_in_long_line { refuse(edit connection, too_long) }
+      is_in_long_line = true
+      continue
+    }
+
+    line = arrived else continue
+    if not is_in_long_line { return line }
+    is_in_long_line = false
+  }
+}
+
+// Returns none if a message for the player comes before a whole line does.
+fn read_line_or_wake(edit connection: listener.Connection, player_id: Int?) -> List<u8>? {
+  id = player_id else return connection.read_line(max_line_size)
+  connection.read_line_or(
+    max_line_size,
+    outbox.signal(id),
+    () => shared_state.read(Shared, state => state.outboxes.has_output(id)),
+  )
 }
 
 fn refuse(edit connection: listener.Connection, reason: Str) {
