@@ -8,6 +8,7 @@ import ./endings { Ending }
 import ./face { Both, Face }
 import ./game { Game }
 import ./move { Move }
+import ./notices
 import ./screen
 import ./team { JoinRefusal, Player, Source, Team }
 import ./terrain
@@ -138,10 +139,6 @@ fn to_player(player: Player, text: Str) -> Message { Message { to: :player(playe
 
 fn to_team(face: Face, text: Str) -> Message { Message { to: :team(face), text } }
 
-fn invitation(island: Str, face: Face) -> Text {
-  "Rivals join with: join {island} {face} NAME\nOr play the computer: rival easy|hard\n"
-}
-
 // Whether the game is under way, and this face's team has lost all its players.
 fn Island.is_away(self, face: Face) -> Bool {
   claim result
@@ -151,11 +148,6 @@ fn Island.is_away(self, face: Face) -> Bool {
 
   team = @teams.on(face)
   team.key is not none and team.players.is_empty() and not @game.is_over()
-}
-
-fn away_notice(face: Face) -> Text {
-  "The {face} team has nobody on. "
-    + "Its key can bring it back, and it passes whenever its time runs out.\n"
 }
 
 pub fn Island.new(name: Str, started_by: Source, turn_time: Duration) -> Island {
@@ -239,19 +231,19 @@ pub fn Island.admit(
   @deserted_at = none
 
   var messages: List<Message> = [
-    to_team(face, "{player.name} joins the {face} team.\n"),
-    to_player(player, "Teammates join with: join {join.island} {face} NAME {key}\n"),
+    to_team(face, notices.player_joined(player, face)),
+    to_player(player, notices.invite_teammates(join.island, face, key)),
   ]
   if is_new_team {
-    messages.push(to_team(face.other(), "The {face} team has arrived.\n"))
+    messages.push(to_team(face.other(), notices.team_arrived(face)))
   } else if was_away {
-    messages.push(to_team(face.other(), "The {face} team is back.\n"))
+    messages.push(to_team(face.other(), notices.team_is_back(face)))
   }
 
   if not @teams.on(face.other()).is_founded() {
-    messages.push(to_player(player, invitation(join.island, face.other())))
+    messages.push(to_player(player, notices.invite_rivals(join.island, face.other())))
   } else if @is_away(face.other()) {
-    messages.push(to_player(player, away_notice(face.other())))
+    messages.push(to_player(player, notices.team_is_away(face.other())))
   }
 
   messages + [to_player(player, screen.picture(@game, face))] + @start_clock(face, now)
@@ -287,15 +279,15 @@ pub fn Island.remove(
   @teams.on(face).remove(player.id)
   if Face.all.all(each => @teams.on(each).players.is_empty()) { @deserted_at = now }
   if @game.rounds_played > 0 or not @teams.on(face).players.is_empty() {
-    if @is_away(face) { return [to_team(face.other(), away_notice(face))] }
-    return [to_team(face, "{player.name} has left.\n")]
+    if @is_away(face) { return [to_team(face.other(), notices.team_is_away(face))] }
+    return [to_team(face, notices.player_left(player))]
   }
 
   @teams.on(face) = Team()
   @game = @game.without_order(face)
   @deadline = none
   if @teams.on(face.other()).founded_by is some(source) { @started_by = source }
-  [to_team(face.other(), "The {face} team has left. {invitation(name, face)}")]
+  [to_team(face.other(), notices.team_left(name, face))]
 }
 
 pub fn Island.act(
@@ -389,9 +381,9 @@ pub fn Island.act(
   match action {
     :order(move, round) => @order(face, player, move, round, now)
     :preview(move) => [to_player(player, @preview(face, move))]
-    :say(text) => [to_team(face, "<{player.name}> {text}\n")]
+    :say(text) => [to_team(face, notices.speech(player, text))]
     :rival(level) => @seat_computer(face, player, level)
-    :who => [to_player(player, @roster())]
+    :who => [to_player(player, notices.roster(@teams))]
     :look => [to_player(player, screen.picture(@game, face))]
     :water => [to_player(player, screen.water_report(@game.view(face).land))]
     :log => [to_player(player, screen.log(@game.log(face)))]
@@ -418,26 +410,12 @@ fn Island.preview(self, face: Face, move: Move) -> Text {
   screen.preview(@game.view(face), move)
 }
 
-fn Island.roster(self) -> Text {
-  var text = ""
-  for face in Face.all { text.add("The {face} team: {members(@teams.on(face))}\n") }
-  text
-}
-
-fn members(team: Team) -> Text {
-  if team.computer is some(level) { return "the computer ({level})" }
-  if team.players.is_empty() { return "(nobody)" }
-  team.players.map(player => copy player.name).join(", ")
-}
-
 // Gives the computer the face that's opposite the player's.
 fn Island.seat_computer(edit self, face: Face, player: Player, level: Level) -> List<Message> {
-  if @teams.on(face.other()).is_founded() {
-    return [to_player(player, screen.refusal("The other face already has a team."))]
-  }
+  if @teams.on(face.other()).is_founded() { return [to_player(player, notices.face_is_taken())] }
 
   @teams.on(face.other()) = Team.of_computer(level)
-  arrival = to_team(face, "The {face.other()} team has arrived. It's the computer ({level}).\n")
+  arrival = to_team(face, notices.computer_arrived(face.other(), level))
   if not @game.has_ordered(face) { return [arrival] }
   @game = computer.give_order(@game, face.other(), level)
   [arrival] + @play_round()
@@ -453,16 +431,13 @@ fn Island.order(
 ) -> List<Message> {
   current = @game.rounds_played + 1
   if round is some(named) and named != current and not @game.is_over() {
-    reason = "That order is for round {named}, and this is round {current}."
-    return [to_player(player, screen.refusal(reason))]
+    return [to_player(player, notices.wrong_round(named, current))]
   }
 
   is_change = @game.has_ordered(face)
 
   // The clocks are only looked at once a second, so the round may not have been timed out yet.
-  if not is_change and @is_overdue(now) {
-    return [to_player(player, screen.refusal("That came too late for this round."))]
-  }
+  if not is_change and @is_overdue(now) { return [to_player(player, notices.too_late())] }
 
   @game.order(face, move) catch refusal {
     return [to_player(player, screen.refusal(refusal.reason))]
@@ -480,8 +455,7 @@ fn Island.order(
 fn echo(face: Face, player: Player, move: Move, is_change: Bool) -> Message {
   claim result.to == :team(face)
 
-  verb = if is_change { "changes the order to" } else { "orders" }
-  to_team(face, "{player.name} {verb}: {screen.move_text(move)}\n")
+  to_team(face, notices.order_given(player, move, is_change))
 }
 
 // A team's time runs from when it's there and its rival has ordered, so that a team that's losing
@@ -494,7 +468,7 @@ fn Island.start_clock(edit self, face: Face, now: MonotonicTime) -> List<Message
 }
 
 fn time_warning(face: Face, turn_time: Duration) -> Message {
-  to_team(face, "The other team has given its order. You have {turn_time} to give yours.\n")
+  to_team(face, notices.clock_started(turn_time))
 }
 
 pub fn Island.is_overdue(self, now: MonotonicTime) -> Bool {
@@ -511,7 +485,7 @@ pub fn Island.time_out(edit self) -> List<Message> {
   }
 
   late = if @game.has_ordered(:top) { Face.under } else { Face.top }
-  [to_team(late, "Time is up, so your team passes.\n")] + @play_round()
+  [to_team(late, notices.time_is_up())] + @play_round()
 }
 
 fn Island.play_round(edit self) -> List<Message> {
