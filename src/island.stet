@@ -166,75 +166,27 @@ pub fn Island.act(
     (old @game).has_ordered(face) or @game == old @game
   }
 
-  // An order that names another round changes nothing, and only its sender hears of it.
-  claim if action is :order(_, some(round)) and round != (old @game).rounds_played + 1 {
-    identical(self, old self) and result is [message] and message.to == :player(player.id)
-  }
-
-  // Asking for the log changes nothing, and only the asker is sent it.
-  claim if action is :log {
-    identical(self, old self)
-      and result is [message]
-      and message.to == :player(player.id)
-      and message.text == screen.log(@game.log(face))
-  }
-
-  // The computer comes exactly when it's asked to a face that has no team.
-  spec rival = (old @teams).on(face.other())
-  claim @teams.on(face) == (old @teams).on(face)
-  claim @teams.on(face.other())
-    == if action is :rival(level) and not rival.is_founded() {
-      Team.of_computer(level)
-    } else {
-      rival
-    }
-
-  // Only an order that's accepted changes the game. If the rival's is waiting, one round is played.
-  // The computer answers an order at once, or else when it arrives.
-  claim if action is :order(move, round) and (old self).accepts(face, move, round, now) {
-    ordered = with_order(old @game, face, move)
-    if rival.computer is some(level) {
-      @game == computer.give_order(ordered, face.other(), level).after_round()
-    } else {
-      @game == if (old @game).has_ordered(face.other()) { ordered.after_round() } else { ordered }
-    }
-  } else if action is :rival(level) and not rival.is_founded() and (old @game).has_ordered(face) {
-    @game == computer.give_order(old @game, face.other(), level).after_round()
+  // Only two actions change an island: an order that's accepted, and a call for the computer to a
+  // face that has no team.
+  spec before = old self
+  claim @teams.on(face) == before.teams.on(face)
+  claim if action is :order(move, round) and before.accepts(face, move, round, now) {
+    has_taken_order(before, self, face, with_order(before.game, face, move), now)
+      and reports_order(result, before, self, face, player, move)
+  } else if action is :rival(level) and not before.teams.on(face.other()).is_founded() {
+    has_seated_computer(before, self, face, level)
   } else {
-    @game == old @game
+    identical(self, before)
   }
 
-  // An accepted order stops the clock if it plays the round, and otherwise starts a rival's.
-  claim if action is :order(move, round) and (old self).accepts(face, move, round, now) {
-    if (old @game).has_ordered(face.other()) or rival.computer is not none {
-      @deadline is none
-    } else if old @deadline is none and rival.is_founded() {
-      @deadline == now + @turn_time
-    } else {
-      @deadline == old @deadline
-    }
+  // Only its sender hears of an order that names another round, and only its asker gets the log.
+  spec is_for_sender = result is [message] and message.to == :player(player.id)
+  claim if action is :order(_, some(round)) and round != before.game.rounds_played + 1 {
+    identical(self, before) and is_for_sender
   }
 
-  // It's echoed to its team. Then comes the round's news, or else word of a clock that has started.
-  claim if action is :order(move, round) and (old self).accepts(face, move, round, now) {
-    is_change = (old @game).has_ordered(face)
-    echoed = echo(face, player, move, is_change)
-    echo(face, player, move, is_change) returns _
-      and if (old @game).has_ordered(face.other()) or rival.computer is not none {
-        round_report(@game, :top) returns _
-          and round_report(@game, :under) returns _
-          and result == [echoed, round_report(@game, :top), round_report(@game, :under)]
-      } else if old @deadline is none and rival.is_founded() {
-        result == [echoed, time_warning(face.other(), @turn_time)]
-      } else {
-        result == [echoed]
-      }
-  }
-
-  // The computer's arrival starts no clock.
-  claim if action is :rival(_) {
-    is_played = not rival.is_founded() and (old @game).has_ordered(face)
-    @deadline == if is_played { none } else { old @deadline }
+  claim if action is :log {
+    is_for_sender and result[0].text == screen.log(@game.log(face))
   }
 
   match action {

@@ -9,7 +9,66 @@ spec fn Island.accepts(self, face: Face, move: Move, round: Round?, now: Monoton
     and (@game.has_ordered(face) or if @deadline is some(deadline) { now < deadline } else { true })
 }
 
-// This is for act's claim, which can't call a method that edits.
+// An order plays the round if the rival's is waiting, or if the computer is there to answer it.
+spec fn Island.order_plays_round(self, face: Face) -> Bool {
+  @game.has_ordered(face.other()) or @teams.on(face.other()).computer is not none
+}
+
+// Otherwise it starts the rival's clock, if there's a rival and its clock isn't running yet.
+spec fn Island.order_starts_clock(self, face: Face) -> Bool {
+  not @order_plays_round(face) and @deadline is none and @teams.on(face.other()).is_founded()
+}
+
+// What an accepted order does to an island. `ordered` is the game once that order is waiting.
+spec fn has_taken_order(
+  before: Island,
+  after: Island,
+  face: Face,
+  ordered: Game,
+  now: MonotonicTime,
+) -> Bool {
+  rival = before.teams.on(face.other())
+  after.teams.on(face.other()) == rival
+    and if before.order_plays_round(face) {
+      answered = if rival.computer is some(level) {
+        computer.give_order(ordered, face.other(), level)
+      } else {
+        ordered
+      }
+
+      after.game == answered.after_round() and after.deadline is none
+    } else if before.order_starts_clock(face) {
+      after.game == ordered and after.deadline == now + before.turn_time
+    } else {
+      after.game == ordered and after.deadline == before.deadline
+    }
+}
+
+// It's echoed to its team. Then comes the round's news, or else word of a clock that has started.
+spec fn reports_order(
+  sent: [Message],
+  before: Island,
+  after: Island,
+  face: Face,
+  player: Player,
+  move: Move,
+) -> Bool {
+  is_change = before.game.has_ordered(face)
+  echoed = echo(face, player, move, is_change)
+  echo(face, player, move, is_change) returns _
+    and if before.order_plays_round(face) {
+      round_report(after.game, :top) returns _
+        and round_report(after.game, :under) returns _
+        and sent == [echoed, round_report(after.game, :top), round_report(after.game, :under)]
+    } else if before.order_starts_clock(face) {
+      sent == [echoed, time_warning(face.other(), before.turn_time)]
+    } else {
+      sent == [echoed]
+    }
+}
+
+// The game once an order is given. Claims can't call `Game.order`, which edits, so `act`'s claim
+// and the proofs in secrecy.stet use this. The server never runs it.
 fn with_order(game: Game, face: Face, move: Move) -> Game {
   var ordered = copy game
   ordered.order(face, move)

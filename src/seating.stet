@@ -83,16 +83,21 @@ pub fn Island.remove(
 
   @teams.on(face).remove(player.id)
   if Face.all.all(each => @teams.on(each).players.is_empty()) { @deserted_at = now }
-  if @game.rounds_played > 0 or not @teams.on(face).players.is_empty() {
-    if @is_away(face) { return [to_team(face.other(), notices.team_is_away(face))] }
-    return [to_team(face, notices.player_left(player))]
-  }
 
-  @teams.on(face) = Team()
-  @game = @game.without_order(face)
-  @deadline = none
-  if @teams.on(face.other()).founded_by is some(source) { @started_by = source }
-  [to_team(face.other(), notices.team_left(name, face))]
+  if @game.rounds_played == 0 and @teams.on(face).players.is_empty() {
+    // The team is gone, and its face is open again.
+    @teams.on(face) = Team()
+    @game = @game.without_order(face)
+    @deadline = none
+    if @teams.on(face.other()).founded_by is some(source) { @started_by = source }
+    [to_team(face.other(), notices.team_left(name, face))]
+  } else if @is_away(face) {
+    // The team keeps its face, with nobody on.
+    [to_team(face.other(), notices.team_is_away(face))]
+  } else {
+    // The team has other players, or the game is over.
+    [to_team(face, notices.player_left(player))]
+  }
 }
 
 // Whether the game is under way, and this face's team has lost all its players.
@@ -104,6 +109,18 @@ fn Island.is_away(self, face: Face) -> Bool {
 
   team = @teams.on(face)
   team.key is not none and team.players.is_empty() and not @game.is_over()
+}
+
+// The computer has taken the face that's opposite `face`. It answers an order that was waiting, and
+// starts no clock.
+spec fn has_seated_computer(before: Island, after: Island, face: Face, level: Level) -> Bool {
+  after.teams.on(face.other()) == Team.of_computer(level)
+    and if before.game.has_ordered(face) {
+      after.game == computer.give_order(before.game, face.other(), level).after_round()
+        and after.deadline is none
+    } else {
+      after.game == before.game and after.deadline == before.deadline
+    }
 }
 
 // Gives the computer the face that's opposite the player's.
