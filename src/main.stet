@@ -23,6 +23,9 @@ claim never uses Secrets.on except [
   Island.ending,
 ]
 
+// That lets each of those five read anything, so the next three lists narrow it. Only `act` and
+// `ending` may read a log, which lists the rival's orders at the end. `remove` shows nobody a map,
+// so it gets no view. Only `act` may ask if a move is refused, which tells what's on a column.
 claim never uses Game.log except [Island.act, Island.ending]
 claim never uses Game.view except [Island.admit, Island.act, Island.time_out, Island.ending]
 claim never uses Game.refusal except [Island.act]

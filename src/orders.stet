@@ -45,6 +45,7 @@ spec fn has_taken_order(
 }
 
 // It's echoed to its team. Then comes the round's news, or else word of a clock that has started.
+// Each `returns _` has to come before any other use of its call, or a lemma can't rely on it.
 spec fn reports_order(
   sent: [Message],
   before: Island,
@@ -54,16 +55,17 @@ spec fn reports_order(
   move: Move,
 ) -> Bool {
   is_change = before.game.has_ordered(face)
-  echoed = echo(face, player, move, is_change)
   echo(face, player, move, is_change) returns _
+    and sent.size > 0
+    and sent[0] == echo(face, player, move, is_change)
     and if before.order_plays_round(face) {
       round_report(after.game, :top) returns _
         and round_report(after.game, :under) returns _
-        and sent == [echoed, round_report(after.game, :top), round_report(after.game, :under)]
+        and sent == [sent[0], round_report(after.game, :top), round_report(after.game, :under)]
     } else if before.order_starts_clock(face) {
-      sent == [echoed, time_warning(face.other(), before.turn_time)]
+      sent == [sent[0], time_warning(face.other(), before.turn_time)]
     } else {
-      sent == [echoed]
+      sent.size == 1
     }
 }
 

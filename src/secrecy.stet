@@ -1,8 +1,27 @@
 // Proves that no message gives away the other team's town, score, waiting order, talk or key.
 //
-// Take two islands that differ only in those. Whatever happens on both, a listener on `face` is
-// sent the same messages, and the islands still differ only in those. Nothing calls this code.
-// There's a function for each public method that edits an Island, so add one for any new method.
+// Take two islands that differ only in those, and a listener on one face. Whatever happens on both,
+// the listener is sent the same messages, and the islands still differ only in those. So the same
+// holds of any run of events, until the game ends. Nothing calls this code.
+//
+// Each public method that edits an Island has its own proof, so add one for any new method:
+//
+//     admit       joining_keeps_secrets
+//     remove      leaving_keeps_secrets
+//     time_out    a_timeout_keeps_secrets
+//
+// Five share `act`. They follow the three cases of its main claim, and split two of them in half:
+//
+//     An order is accepted, and the other face
+//       isn't the computer's                            an_order_keeps_secrets
+//       is the computer's                               the_computers_answer_keeps_secrets
+//     The computer is called to a face with no team     the_computers_arrival_keeps_secrets
+//     Anything else is done, which changes nothing,
+//       by the listener's team                          other_own_actions_keep_secrets
+//       by its rival                                    other_rival_actions_are_silent
+//
+// Whether an order of the listener's team is accepted is the same on both islands. The rival's may
+// be refused on just one, because of its town, but the last proof shows that this leaves no trace.
 part of island
 
 spec fn look_alike(a: Island, b: Island, face: Face) -> Bool {
@@ -31,6 +50,17 @@ spec fn Listener.hears_the_same(self, a: [Message], b: [Message]) -> Bool {
   }
 }
 
+// What the proofs conclude, given the two islands afterward and the messages that each sent.
+spec fn Listener.learns_nothing(
+  self,
+  a: Island,
+  b: Island,
+  sent_a: [Message],
+  sent_b: [Message],
+) -> Bool {
+  look_alike(a, b, @face) and (a.game.is_over() or @hears_the_same(sent_a, sent_b))
+}
+
 pub fn a_timeout_keeps_secrets(
   edit a: Island,
   edit b: Island,
@@ -42,14 +72,12 @@ pub fn a_timeout_keeps_secrets(
 
   claim result
 
+  // The games still differ only in secrets after the round, so the listener's news is the same.
   proof game.secrets_outlast_a_round(a.game, b.game, listener.face)
   sent_a = a.time_out()
   sent_b = b.time_out()
   proof game.secrets_are_not_seen(a.game, b.game, listener.face, :pass)
-  proof_only(
-    look_alike(a, b, listener.face)
-      and (a.game.is_over() or listener.hears_the_same(sent_a, sent_b))
-  )
+  proof_only(listener.learns_nothing(a, b, sent_a, sent_b))
 }
 
 pub fn leaving_keeps_secrets(
@@ -67,6 +95,8 @@ pub fn leaving_keeps_secrets(
 
   sent_a = a.remove(name, face, player, now)
   sent_b = b.remove(name, face, player, now)
+
+  // This holds even once the game is over.
   proof_only(look_alike(a, b, listener.face) and listener.hears_the_same(sent_a, sent_b))
 }
 
@@ -96,38 +126,21 @@ pub fn an_order_keeps_secrets(
 
   claim result
 
+  // The games still differ only in secrets once the order is waiting, and after any round.
   spec ordered_a = with_order(a.game, mover, in_a)
   spec ordered_b = with_order(b.game, mover, in_b)
-  spec plays = a.game.has_ordered(mover.other())
-  prove plays == b.game.has_ordered(mover.other())
   prove game.differ_only_in_secrets(ordered_a, ordered_b, listener.face)
-  prove a.game.has_ordered(mover) == b.game.has_ordered(mover)
+  proof if a.order_plays_round(mover) {
+    game.secrets_outlast_a_round(ordered_a, ordered_b, listener.face)
+  }
+
   sent_a = a.act(mover, player, :order(in_a, round_in_a), now)
   sent_b = b.act(mover, player, :order(in_b, round_in_b), now)
-  prove if mover == listener.face { sent_a[0] == sent_b[0] }
-  prove sent_a[0].to == :team(mover) and sent_b[0].to == :team(mover)
-  proof if plays {
-    game.secrets_outlast_a_round(ordered_a, ordered_b, listener.face)
-    prove identical(a.game, ordered_a.after_round())
-    prove identical(b.game, ordered_b.after_round())
-    prove game.differ_only_in_secrets(a.game, b.game, listener.face)
-  }
 
-  prove game.differ_only_in_secrets(a.game, b.game, listener.face)
-  prove a.deadline == b.deadline
+  // So the islands still look alike, and that leaves the messages.
   prove look_alike(a, b, listener.face)
-  proof game.secrets_are_not_seen(a.game, b.game, listener.face, :pass)
-
-  // The messages differ by whether the round is played, and by whose order it is.
-  prove a.game.is_over() or listener.hears_the_same(sent_a, sent_b) by {
-    cases plays
-    cases listener.face
-  }
-
-  proof_only(
-    look_alike(a, b, listener.face)
-      and (a.game.is_over() or listener.hears_the_same(sent_a, sent_b))
-  )
+  proof reports_sound_alike(old a, old b, a, b, sent_a, sent_b, listener, mover, player, in_a, in_b)
+  proof_only(listener.learns_nothing(a, b, sent_a, sent_b))
 }
 
 // The computer answers such an order. The listener may be on either face, so neither town is given
@@ -162,25 +175,52 @@ pub fn the_computers_answer_keeps_secrets(
 
   claim result
 
+  // The games still differ only in secrets once the computer has answered.
   ordered_a = with_order(a.game, mover, in_a) catch _ { return proof_only(false) }
   ordered_b = with_order(b.game, mover, in_b) catch _ { return proof_only(false) }
   _ = secrets_outlast_an_answer(ordered_a, ordered_b, listener.face, mover.other(), level)
-  prove a.game.has_ordered(mover) == b.game.has_ordered(mover)
+
   sent_a = a.act(mover, player, :order(in_a, round_in_a), now)
   sent_b = b.act(mover, player, :order(in_b, round_in_b), now)
-  prove if mover == listener.face { sent_a[0] == sent_b[0] }
-  prove sent_a[0].to == :team(mover) and sent_b[0].to == :team(mover)
+
+  // So the islands still look alike, and that leaves the messages.
   prove look_alike(a, b, listener.face)
-  proof game.secrets_are_not_seen(a.game, b.game, listener.face, :pass)
-  prove sent_a[1] == round_report(a.game, :top) and sent_a[2] == round_report(a.game, :under)
-  prove sent_b[1] == round_report(b.game, :top) and sent_b[2] == round_report(b.game, :under)
-  prove a.game.is_over()
-    or round_report(a.game, listener.face) == round_report(b.game, listener.face)
-  prove a.game.is_over() or listener.hears_the_same(sent_a, sent_b) by { cases listener.face }
-  proof_only(
-    look_alike(a, b, listener.face)
-      and (a.game.is_over() or listener.hears_the_same(sent_a, sent_b))
-  )
+  proof reports_sound_alike(old a, old b, a, b, sent_a, sent_b, listener, mover, player, in_a, in_b)
+  proof_only(listener.learns_nothing(a, b, sent_a, sent_b))
+}
+
+// An accepted order's echo goes only to the team that gave it, and each team's news is made from
+// its own view. So on islands that look alike before and after, the listener hears the same.
+proof fn reports_sound_alike(
+  before_a: Island,
+  before_b: Island,
+  a: Island,
+  b: Island,
+  sent_a: [Message],
+  sent_b: [Message],
+  listener: Listener,
+  mover: Face,
+  player: Player,
+  in_a: Move,
+  in_b: Move,
+) {
+  require look_alike(before_a, before_b, listener.face), look_alike(a, b, listener.face)
+  require reports_order(sent_a, before_a, a, mover, player, in_a)
+  require reports_order(sent_b, before_b, b, mover, player, in_b)
+  require if mover == listener.face { in_a == in_b }
+
+  claim listener.learns_nothing(a, b, sent_a, sent_b)
+
+  // The echo is the same, unless it goes to the rival.
+  prove sent_a[0].to == :team(mover) and sent_b[0].to == :team(mover)
+  prove if mover == listener.face { sent_a[0] == sent_b[0] }
+
+  // The listener's own news is the same, since its view is.
+  if before_a.order_plays_round(mover) and not a.game.is_over() {
+    game.secrets_are_not_seen(a.game, b.game, listener.face, :pass)
+    prove round_report(a.game, listener.face) == round_report(b.game, listener.face)
+    prove listener.hears_the_same(sent_a, sent_b) by { cases listener.face }
+  }
 }
 
 // The computer takes the face opposite `asker`, and answers any order that's waiting.
@@ -205,18 +245,18 @@ pub fn the_computers_arrival_keeps_secrets(
 
   claim result
 
+  // The games still differ only in secrets once the computer has answered.
   if a.game.has_ordered(asker) {
     _ = secrets_outlast_an_answer(a.game, b.game, listener.face, asker.other(), level)
   }
 
   sent_a = a.act(asker, player, :rival(level), now)
   sent_b = b.act(asker, player, :rival(level), now)
+
+  // The islands still look alike, so any map that the listener is sent is the same.
   prove look_alike(a, b, listener.face)
   proof game.secrets_are_not_seen(a.game, b.game, listener.face, :pass)
-  proof_only(
-    look_alike(a, b, listener.face)
-      and (a.game.is_over() or listener.hears_the_same(sent_a, sent_b))
-  )
+  proof_only(listener.learns_nothing(a, b, sent_a, sent_b))
 }
 
 // The computer's shove is felt, as anyone's is, and so it's no secret.
@@ -265,12 +305,14 @@ pub fn other_own_actions_keep_secrets(
 
   claim result
 
+  // The listener's view and log are the same on both, and so is any refusal of this move.
   spec tried = if action is :order(move, _) | :preview(move) { move } else { Move.pass }
   proof game.secrets_are_not_seen(a.game, b.game, listener.face, tried)
   sent_a = a.act(listener.face, player, action, now)
   sent_b = b.act(listener.face, player, action, now)
 
-  // None of these changes an island, so only the replies are left to compare.
+  // None of these changes an island, so only the replies are left to compare. They're all the same,
+  // even those to a teammate.
   prove identical(a, old a) and identical(b, old b)
   proof_only(look_alike(a, b, listener.face) and (a.game.is_over() or sent_a == sent_b))
 }
@@ -320,12 +362,11 @@ pub fn joining_keeps_secrets(
 
   sent_a = a.admit(join, player, fresh_in_a, now)
   sent_b = b.admit(command.Join { ..join, key: offered_in_b }, player, fresh_in_b, now)
+
+  // The islands still look alike, so any map that the listener is sent is the same.
   prove look_alike(a, b, listener.face)
   proof game.secrets_are_not_seen(a.game, b.game, listener.face, :pass)
-  proof_only(
-    look_alike(a, b, listener.face)
-      and (a.game.is_over() or listener.hears_the_same(sent_a, sent_b))
-  )
+  proof_only(listener.learns_nothing(a, b, sent_a, sent_b))
 }
 
 // Nor do the secrets change when a round is timed out, or when the island is forgotten.
