@@ -47,6 +47,32 @@ test "someone who's alone can play a whole game against easy" with scenarios {
   })
 }
 
+test "the first game in README.md plays as it's written" with scenarios {
+  with_server(() => {
+    for line in ["join skye top ann", "rival easy", "down f3"] { _ = send("ann", line) }
+    expect send("ann", "house f4") == """
+      ann orders: house f4
+
+      Round 2 is played. Your team: house f4. The other side is quiet.
+
+           a   b   c   d   e   f   g   h
+         +---------------------------------+
+       1 | 5   3   4   2   4   2   3   5   |
+       2 | 7   5   4   5   5   4   4   3   |
+       3 | 6   5   4   5   5   3~  5   4   |
+       4 | 4   5   4   5   3   4H  5   5   |
+       5 | 3   3   4   5   3   4   3   4   |
+       6 | 4   3   4   3   3   4   3   2   |
+       7 | 5   4   4   3   3   4   3   1   |
+       8 | 3   5   6   3   6   4   5   3   |
+         +---------------------------------+
+        ~ pool   H house (h: no water)   S stair   C cistern (c: empty)
+      Round 3 of 20, top face: 1 of 1 house supplied, score 1. Your move.
+
+      """
+  })
+}
+
 test "an order that's waiting is played when the computer arrives" with scenarios {
   with_server(() => {
     _ = join("cy", "skye under")

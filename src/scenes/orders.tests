@@ -25,7 +25,7 @@ test "a round is played once both teams have ordered" with scenarios {
   })
 }
 
-test "the first game in README.md plays as it's written" with scenarios {
+test "README.md's game between people plays as it's written" with scenarios {
   with_server(() => {
     _ = seat_ann_and_cy()
     play_rounds(2, anns_opening, cys_opening)
